@@ -1,0 +1,75 @@
+// Exact fractions of any size. An area's denominator grows with every turning point around it, so
+// no fixed width would do.
+import big { Integer }
+
+// Always in lowest terms, so `==` compares values and a Fraction can be a Map's key.
+pub type Fraction { pub readonly numerator: Integer, pub readonly denominator: Integer }
+  claim @denominator.value() > 0
+
+pub fn Fraction.whole(number: Int) -> Fraction {
+  Fraction { numerator: Integer.from_int(number), denominator: Integer.from_int(1) }
+}
+
+pub fn Fraction.new(numerator: i128, denominator: i128) -> Fraction {
+  require denominator > 0
+
+  (top, bottom) = (Integer.from_i128(numerator), Integer.from_i128(denominator))
+  cancel(top, bottom, gcd(top, bottom))
+}
+
+// This is Knuth's way (TAOCP 4.5.1). Adding a short fraction to a long one never takes the gcd of
+// two long numbers, which keeps a long sum quick.
+pub fn Fraction.add(self, other: Fraction) -> Fraction {
+  common = gcd(@denominator, other.denominator)
+  own_part = divide_exactly(@denominator, common)
+  other_part = divide_exactly(other.denominator, common)
+  top = @numerator.mul(other_part).add(other.numerator.mul(own_part))
+  cancel(top, own_part.mul(other.denominator), gcd(top, common))
+}
+
+pub fn Fraction.sub(self, other: Fraction) -> Fraction {
+  @add(Fraction { numerator: other.numerator.neg(), denominator: other.denominator })
+}
+
+pub fn Fraction.mul(self, other: Fraction) -> Fraction {
+  (top, bottom) = (@numerator.mul(other.numerator), @denominator.mul(other.denominator))
+  cancel(top, bottom, gcd(top, bottom))
+}
+
+pub fn Fraction.is_below(self, other: Fraction) -> Bool {
+  @numerator.mul(other.denominator).compare(other.numerator.mul(@denominator)) < 0
+}
+
+pub fn Fraction.is_whole(self) -> Bool { @denominator.to_int() == 1 }
+
+// Returns the nearest whole number, or the even one of two. It has to fit in an Int.
+pub fn Fraction.round(self) -> Int {
+  nearest = @numerator.div_rounded(@denominator, :half_even) else panic("a denominator isn't 0")
+  nearest.to_int() else panic("only fractions in Int's range are rounded")
+}
+
+pub Fraction is Shown {
+  fn text(self) -> Text {
+    if @is_whole() { "{@numerator}" } else { "{@numerator}/{@denominator}" }
+  }
+}
+
+fn cancel(top: Integer, bottom: Integer, factor: Integer) -> Fraction {
+  proved require bottom.value() > 0, factor.value() >= 0
+
+  Fraction { numerator: divide_exactly(top, factor), denominator: divide_exactly(bottom, factor) }
+}
+
+fn gcd(a: Integer, b: Integer) -> Integer {
+  claim result.value() >= 0
+
+  a.magnitude.gcd(b.magnitude).to_integer()
+}
+
+fn divide_exactly(number: Integer, factor: Integer) -> Integer {
+  claim result.value() * factor.value() == number.value()
+
+  division = number.div_rem_truncated(factor) else panic("a common factor isn't 0")
+  if not division.remainder.is_zero() { panic("a common factor leaves no remainder") }
+  division.quotient
+}
