@@ -1,0 +1,35 @@
+// The flat map. x grows to the east and y to the north, both in meters.
+import ./fraction { Fraction }
+
+// Within this range, a sum of two products of coordinate differences fits in an Int.
+pub const max_coordinate = 1_000_000_000
+
+pub type Coordinate = Int where -max_coordinate <= it <= max_coordinate
+
+// A place in whole meters, as the input gives it.
+pub data Point { x: Coordinate, y: Coordinate }
+
+pub Point is Shown {
+  fn text(self) -> Text { "({@x}, {@y})" }
+}
+
+pub fn Point.squared_distance(self, other: Point) -> Int {
+  (@x - other.x) * (@x - other.x) + (@y - other.y) * (@y - other.y)
+}
+
+// A place in fractions of a meter, such as a turning point.
+pub data Position { x: Fraction, y: Fraction }
+
+pub Position is Shown {
+  fn text(self) -> Text { "({@x}, {@y})" }
+}
+
+// A rectangle includes its edges.
+pub data Rectangle { west: Coordinate, south: Coordinate, east: Coordinate, north: Coordinate }
+  where west < east, south < north
+
+// One of the two island groups.
+pub type Group = first | second
+
+// A coastal point, with only what the geometry needs of it.
+pub data Site { at: Point, group: Group }
