@@ -63,6 +63,18 @@ fn Pair.limit_from(self, rival: Point) -> Limit {
   }
 }
 
+// The shortest span that covers both.
+pub fn Span.joined(self, other: Span) -> Span {
+  Span {
+    low: if @low.is_at_most(other.low) { @low } else { other.low },
+    high: if @high.is_at_most(other.high) { other.high } else { @high },
+  }
+}
+
+fn Offset.is_at_most(self, other: Offset) -> Bool {
+  i128(@numerator) * other.denominator <= i128(other.numerator) * @denominator
+}
+
 fn Span.cut(self, limit: Limit) -> Span? {
   match (limit.allows(@low), limit.allows(@high)) {
     (true, true) => self

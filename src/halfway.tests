@@ -1,12 +1,13 @@
-import ./maps { Sketch, rectangle, sites_of }
+import random
+import ./maps { Sketch, point, rectangle, sites_of }
 import ./model
 
 fn describe(sites: [Site], area: Rectangle) -> List<Text> {
   find_stretches(sites, area).map(stretch => "{stretch.start} to {stretch.end}").sorted()
 }
 
-fn matches_model(sites: [Site], area: Rectangle) -> Bool {
-  found = find_stretches(sites, area)
+fn matches_model(sites: [Site], area: Rectangle, few_sites: Int) -> Bool {
+  found = find_stretches(sites, area, few_sites)
     .map(stretch => (stretch.controls.first, stretch.controls.second, stretch.start, stretch.end))
   expected = model.stretches(sites, area)
   Set.of(found) == expected and found.size == expected.size
@@ -27,5 +28,20 @@ test "a line along the area's edge counts as inside it" {
 }
 
 test "the stretches match the model's" (sketch: Sketch) {
-  expect matches_model(sketch.sites(), sketch.area())
+  expect matches_model(sketch.sites(), sketch.area(), few_sites: each(2, 12))
+}
+
+test "dividing a crowded map into patches doesn't change the line" (seed: u64, is_wide: Bool) {
+  reach = if is_wide { 1_000_000 } else { 12 }
+  var rng = random.new(seed), sites = List<Site>()
+  for _ in 0..100 {
+    at = point(rng.below(2 * reach) - reach, rng.below(2 * reach) - reach)
+    if sites.any(site => site.at == at) { continue }
+    is_stray = rng.below(8) == 0
+    sites.push(Site { at, group: if (at.x < 0) != is_stray { :first } else { :second } })
+  }
+
+  area = rectangle(-reach, -2 * reach, reach, reach / 2)
+  undivided = find_stretches(sites, area, few_sites: sites.size)
+  expect Set.of(find_stretches(sites, area)) == Set.of(undivided)
 }

@@ -28,6 +28,14 @@ pub Position is Shown {
 pub data Rectangle { west: Coordinate, south: Coordinate, east: Coordinate, north: Coordinate }
   where west < east, south < north
 
+pub fn Rectangle.width(self) -> Int { @east - @west }
+pub fn Rectangle.height(self) -> Int { @north - @south }
+
+// Rounded to the south and west.
+pub fn Rectangle.center(self) -> Point {
+  Point { x: @west + @width() / 2, y: @south + @height() / 2 }
+}
+
 // One of the two island groups.
 pub type Group = first | second
 
