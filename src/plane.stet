@@ -24,6 +24,11 @@ pub Position is Shown {
   fn text(self) -> Text { "({@x}, {@y})" }
 }
 
+// Orders places from west to east, and then from south to north.
+pub fn Position.is_before(self, other: Position) -> Bool {
+  if @x == other.x { @y.is_below(other.y) } else { @x.is_below(other.x) }
+}
+
 // A rectangle includes its edges.
 pub data Rectangle { west: Coordinate, south: Coordinate, east: Coordinate, north: Coordinate }
   where west < east, south < north

@@ -1,0 +1,130 @@
+// Joins stretches end to end, into open lines and closed loops.
+import ./halfway { Stretch }
+import ./plane { Group, Position }
+
+// Each stretch starts where the one before it ends. A line passes through no place twice, except
+// that a loop ends where it starts, at its westernmost turning point.
+pub type Line { pub readonly stretches: List<Stretch> } where stretches.size > 0
+
+pub fn Line.start(self) -> Position { @stretches[0].start }
+pub fn Line.end(self) -> Position { @stretches[@stretches.size - 1].end }
+pub fn Line.is_closed(self) -> Bool { @start() == @end() }
+
+// The group whose waters are just inside a loop, or none for an open line.
+pub fn Line.enclosed_group(self) -> Group? {
+  if not @is_closed() { return none }
+
+  // At its westernmost turning point, a loop always turns toward its inside.
+  if turn(@stretches[@stretches.size - 1], @stretches[0], :first) > 0 { :first } else { :second }
+}
+
+// Returns the open lines and then the loops, each from west to east.
+pub fn join(stretches: [Stretch]) -> List<Line> {
+  // Where lines cross, the way to go on is a choice. Keeping to one group's waters closes the loops
+  // around that group's islets, so each group gets a turn.
+  first_try = trace_all(stretches, :first)
+  unclosed = first_try.filter(line => not line.is_closed()).flat_map(line => line.stretches)
+  var lines = first_try.filter(line => line.is_closed()) + trace_all(unclosed, :second)
+  lines.sort_with((a, b) => is_before(a.stretches[0], b.stretches[0]))
+  lines.sort_by(line => line.is_closed())
+  lines
+}
+
+// The stretches, and which of them leave each place.
+data Network { stretches: List<Stretch>, exits: Map<Position, List<Int>> }
+
+fn Network.new(take stretches: List<Stretch>) -> Network {
+  // Sorting makes the lines the same whatever order the stretches were found in.
+  stretches.sort_with(is_before)
+  var exits = Map<Position, List<Int>>()
+  for index, stretch in stretches { exits.get_or_insert(stretch.start, []).push(index) }
+  Network { stretches, exits }
+}
+
+fn trace_all(stretches: [Stretch], keeping_to: Group) -> List<Line> {
+  network = Network(stretches)
+  var lines = List<Line>(), is_used = List.filled(network.stretches.size, false)
+
+  // Open lines go first, so that none is entered in its middle. All that's left then is loops.
+  for index in network.entrances() { network.follow(index, keeping_to, edit is_used, edit lines) }
+  for index in 0..is_used.size { network.follow(index, keeping_to, edit is_used, edit lines) }
+  lines
+}
+
+// The stretches that come in from outside the study area: more leave their start than reach it.
+fn Network.entrances(self) -> List<Int> {
+  var arrivals = Map<Position, Int>()
+  for stretch in @stretches { arrivals.increment(stretch.end) }
+
+  var entrances = List<Int>()
+  for place, exits in @exits {
+    if exits.size > (arrivals.get(place) else 0) { entrances.extend(exits) }
+  }
+
+  entrances
+}
+
+// Walks from a stretch until no unused one goes on, and cuts off a loop whenever the walk comes
+// back to a place.
+fn Network.follow(
+  self,
+  first: Int,
+  keeping_to: Group,
+  edit is_used: [Bool],
+  edit lines: List<Line>,
+) {
+  var path = List<Stretch>(), passed = Set<Position>(), index = first
+  while not is_used[index] {
+    stretch = @stretches[index]
+    is_used[index] = true
+    path.push(stretch)
+    passed.add(stretch.start)
+    if passed.has(stretch.end) {
+      ring = cut_loop(edit path, stretch.end)
+      for part in ring.stretches { _ = passed.swap_remove(part.start) }
+      lines.push(ring)
+    }
+
+    index = @sharpest_exit(stretch, keeping_to, is_used) else break
+  }
+
+  if not path.is_empty() { lines.push(Line { stretches: path }) }
+}
+
+// Removes the end of the path, from where it left `place`.
+fn cut_loop(edit path: List<Stretch>, place: Position) -> Line {
+  from = path.find_last_where(stretch => stretch.start == place) else panic("the path passed here")
+  ring = path.split_off(from)
+  var west = 0
+  for index, stretch in ring {
+    if is_before(stretch, ring[west]) { west = index }
+  }
+
+  Line { stretches: ring[west..] + ring[..west] }
+}
+
+// Of the unused stretches that go on from `arrival`, the one that turns most toward a group's side.
+fn Network.sharpest_exit(self, arrival: Stretch, toward: Group, is_used: [Bool]) -> Int? {
+  var exits = (try @exits.get(arrival.end)).filter(index => not is_used[index])
+  exits.sort_with((a, b) => is_sharper(arrival, @stretches[a], @stretches[b], toward))
+  exits.first()
+}
+
+fn is_sharper(arrival: Stretch, a: Stretch, b: Stretch, toward: Group) -> Bool {
+  (a_turn, b_turn) = (turn(arrival, a, toward), turn(arrival, b, toward))
+  if a_turn == b_turn { turn(b, a, toward) > 0 } else { a_turn > b_turn }
+}
+
+// 1 if going from one heading to the next turns toward a group's side, -1 if away and 0 if neither.
+fn turn(from: Stretch, to: Stretch, toward: Group) -> Int {
+  (a, b) = (from.controls.heading(), to.controls.heading())
+  leftward = (a.0 * b.1 - a.1 * b.0).sign()
+  match toward {
+    :first => leftward
+    :second => -leftward
+  }
+}
+
+fn is_before(a: Stretch, b: Stretch) -> Bool {
+  if a.start == b.start { a.end.is_before(b.end) } else { a.start.is_before(b.start) }
+}
