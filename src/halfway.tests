@@ -25,6 +25,7 @@ test "a pair that's nearest at just one place has no stretch" {
 
 test "a line along the area's edge counts as inside it" {
   expect describe(sites_of([(0, 0)], [(2, 0)]), rectangle(1, 0, 5, 5)) == ["(1, 0) to (1, 5)"]
+  expect matches_model(sites_of([(3, 0)], [(1, 0)]), rectangle(0, 0, 2, 1), few_sites: 2)
 }
 
 test "the stretches match the model's" (sketch: Sketch) {

@@ -14,13 +14,9 @@ pub fn sites_of(first: [(Int, Int)], second: [(Int, Int)]) -> List<Site> {
 
 // A generated map. Its grid is small, so that it's full of ties: points in a row or on one circle,
 // and lines through the area's corners or along its edges.
-pub data Sketch {
-  marks: List<(Cell, Cell, Group)>,
-  corner: (Corner, Corner),
-  size: (Extent, Extent),
-  zoom: Zoom,
-}
+pub data Sketch { marks: Marks, corner: (Corner, Corner), size: (Extent, Extent), zoom: Zoom }
 
+pub type Marks = List<(Cell, Cell, Group)> where it.size <= 20  // The model takes cubic time.
 pub type Cell = Int where -4 <= it <= 4
 pub type Corner = Int where -5 <= it <= 0
 pub type Extent = Int where 1 <= it <= 10

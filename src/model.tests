@@ -1,7 +1,7 @@
 // A slow, plain model for the tests. It cuts the study area down to each point's own waters, and
 // reads the answers off those polygons. Only the arithmetic of fractions is shared with the code.
 import ./fraction { Fraction }
-import ./plane { Point, Position, Rectangle, Site }
+import ./plane { Group, Point, Position, Rectangle, Site }
 
 // The places where a * x + b * y <= c.
 data HalfPlane { a: i128, b: i128, c: i128 }
@@ -28,45 +28,50 @@ fn at_least_as_near(own: Point, rival: Point) -> HalfPlane {
   }
 }
 
-// The edges of the polygon in which no site is nearer than `own`, counterclockwise.
-fn waters(own: Point, sites: [Site], area: Rectangle) -> List<(Position, Position)> {
+// The sides of the polygon in which no site is nearer than `own`.
+fn waters(own: Point, sites: [Site], area: Rectangle) -> List<HalfPlane> {
   var sides = sites.map(site => at_least_as_near(own, site.at))
   sides.push(HalfPlane { a: -1, b: 0, c: -area.west })
   sides.push(HalfPlane { a: 0, b: -1, c: -area.south })
   sides.push(HalfPlane { a: 1, b: 0, c: area.east })
   sides.push(HalfPlane { a: 0, b: 1, c: area.north })
+  sides
+}
 
-  var edges = List<(Position, Position)>()
-  for side in sides {
-    start = first_inside(sides.filter_map(other => other.corner(side)), sides) else continue
-    end = first_inside(sides.filter_map(other => side.corner(other)), sides) else continue
-    if start != end { edges.push_unique((start, end)) }
-  }
-
-  edges
+// The ends of the polygon's edge on one side, counterclockwise, if it has any length.
+fn edge(side: HalfPlane, sides: [HalfPlane]) -> (Position, Position)? {
+  start = try first_inside(sides.filter_map(other => other.corner(side)), sides)
+  end = try first_inside(sides.filter_map(other => side.corner(other)), sides)
+  if start == end { none } else { (start, end) }
 }
 
 fn first_inside(places: [Position], sides: [HalfPlane]) -> Position? {
   places.first_where(place => sides.all(side => side.has(place)))
 }
 
-pub fn squared_distance(place: Position, to: Point) -> Fraction {
-  (dx, dy) = (place.x.sub(Fraction.whole(to.x)), place.y.sub(Fraction.whole(to.y)))
-  dx.mul(dx).add(dy.mul(dy))
-}
-
-// Each edge of a first point's waters that's just as near to a second point, with those points.
+// Each edge of a first point's waters that faces a second point, with those two points.
 pub fn stretches(sites: [Site], area: Rectangle) -> Set<(Point, Point, Position, Position)> {
   var found = Set<(Point, Point, Position, Position)>()
   for own in sites.filter(site => site.group is :first) {
-    for (start, end) in waters(own.at, sites, area) {
-      for other in sites.filter(site => site.group is :second) {
-        if [start, end].all(at => squared_distance(at, own.at) == squared_distance(at, other.at)) {
-          found.add((own.at, other.at, start, end))
-        }
-      }
+    sides = waters(own.at, sites, area)
+    for other in sites.filter(site => site.group is :second) {
+      (start, end) = edge(at_least_as_near(own.at, other.at), sides) else continue
+      found.add((own.at, other.at, start, end))
     }
   }
 
   found
+}
+
+// Adds up the waters of a group's points by the shoelace formula.
+pub fn area_of(group: Group, sites: [Site], area: Rectangle) -> Fraction {
+  var twice = Fraction.whole(0)
+  for own in sites.filter(site => site.group == group) {
+    sides = waters(own.at, sites, area)
+    for (a, b) in Set.of(sides.filter_map(side => edge(side, sides))) {
+      twice = twice.add(a.x.mul(b.y)).sub(b.x.mul(a.y))
+    }
+  }
+
+  twice.mul(Fraction(1, 2))
 }

@@ -35,6 +35,7 @@ pub data Rectangle { west: Coordinate, south: Coordinate, east: Coordinate, nort
 
 pub fn Rectangle.width(self) -> Int { @east - @west }
 pub fn Rectangle.height(self) -> Int { @north - @south }
+pub fn Rectangle.square_meters(self) -> Int { @width() * @height() }
 
 // Rounded to the south and west.
 pub fn Rectangle.center(self) -> Point {
