@@ -1,0 +1,98 @@
+// Reads the named coastal points of two island groups from CSV.
+import csv
+import ./plane { Coordinate, Group, Point, Site }
+
+pub data CoastalPoint { group: Group, islet: Text, name: Text, at: Point }
+
+// The groups never share a position, though several points of one group may.
+pub type Survey { first_name: Text, second_name: Text, pub readonly points: List<CoastalPoint> }
+
+// Why the input can't be used, in words for the analyst.
+pub data Refusal { reason: Text }
+
+type Name = Text
+  where not it.is_empty(), "can't be blank",
+    not it.char_list().any(c => c.is_unsafe_to_print()), "can't hold a control character"
+
+data Row { group: Name, islet: Name, point: Name, x: Coordinate, y: Coordinate }
+
+Row is csv.Csv
+
+// The group in the first row becomes the first group.
+pub fn Survey.parse(text: Str) -> Survey {
+  rows = read_rows(text) catch e { fail Refusal { reason: "{e}" } }
+  (first_name, second_name) = group_names(rows)
+
+  var points = Map<(Group, Text, Text), CoastalPoint>(), owners = Map<Point, Group>()
+  for (line, row) in rows {
+    group: Group = if row.group == first_name { :first } else { :second }
+    point = CoastalPoint {
+      group,
+      islet: row.islet,
+      name: row.point,
+      at: Point { x: row.x, y: row.y },
+    }
+
+    if owners.get_or_insert(point.at, group) != group {
+      fail Refusal { reason: "both groups have a point at {point.at}, on line {line}" }
+    }
+
+    // A row may be repeated, as it is where a coastline closes.
+    earlier = points.get_or_insert((group, row.islet, row.point), point).at
+    if earlier != point.at {
+      fail Refusal { reason: "{point.label()} is already the point at {earlier}, on line {line}" }
+    }
+  }
+
+  Survey { first_name, second_name, points: points.values() }
+}
+
+// Returns each row with its line number.
+fn read_rows(text: Str) -> List<(Int, Row)> {
+  var reader = csv.named_reader(text, ','), rows = List<(Int, Row)>()
+  reader.rename_columns(name => name.trim().lower_ascii())
+  while reader.next() {
+    rows.push((reader.line, reader.decode<Row>(csv.RecordOptions { trim_cells: true })))
+  }
+
+  rows
+}
+
+fn group_names(rows: [(Int, Row)]) -> (Text, Text) {
+  var names = List<Text>()
+  for (line, row) in rows {
+    names.push_unique(row.group)
+    if names is [first, second, third] {
+      fail Refusal {
+        reason: "{third} is a third group, after {first} and {second}, on line {line}",
+      }
+    }
+  }
+
+  [first, second] = names else fail Refusal {
+    reason: "expected the points of two groups, but found {names.size.with_noun("group")}",
+  }
+
+  (first, second)
+}
+
+pub fn CoastalPoint.label(self) -> Text { "{@islet}/{@name}" }
+
+pub fn Survey.name_of(self, group: Group) -> Str {
+  match group {
+    :first => @first_name
+    :second => @second_name
+  }
+}
+
+// One site for each position that has a point.
+pub fn Survey.sites(self) -> List<Site> {
+  Set.of(@points.map(point => Site { at: point.at, group: point.group })).keys()
+}
+
+// The labels of the points at each position.
+pub fn Survey.labels(self) -> Map<Point, List<Text>> {
+  var labels = Map<Point, List<Text>>()
+  for point in @points { labels.get_or_insert(point.at, []).push(point.label()) }
+  labels
+}
