@@ -14,6 +14,16 @@ pub fn Shares.of(self, group: Group) -> Fraction {
   }
 }
 
+// A group's share to the nearest part, if the study area has `parts` equal parts. Only the first
+// group's is rounded, so that the two still add up.
+pub fn Shares.in_parts(self, group: Group, parts: Int, area: Rectangle) -> Int {
+  first = @first.mul(Fraction(parts, area.square_meters())).round()
+  match group {
+    :first => first
+    :second => parts - first
+  }
+}
+
 // `traced` has to be the whole halfway line of these sites in this area.
 pub fn measure(traced: [Line], sites: [Site], area: Rectangle) -> Shares {
   whole = Fraction.whole(area.square_meters())

@@ -1,0 +1,103 @@
+// Writes the report.
+import unicode
+import ./analysis { Division }
+import ./areas { Shares }
+import ./fraction { Fraction }
+import ./lines { Line }
+import ./plane { Group, Point, Position, Rectangle }
+import ./survey { Survey }
+
+// Each is exact to one unit: a square meter, a millimeter, and a hundredth of a percent.
+type SquareKilometers = Decimal(6)
+type Meters = Decimal(3)
+type Percent = Decimal(2)
+
+// With `shows_exact`, each area is also given as a fraction, which may be thousands of digits long.
+pub data Report { coasts: read Survey, area: Rectangle, shows_exact: Bool }
+
+pub fn Report.overview(self, division: Division) -> Text {
+  [
+    @summary(),
+    @line_section("Halfway line", division.lines),
+    @area_section("Areas", division.shares),
+  ].join("\n")
+}
+
+fn Report.summary(self) -> Text {
+  var text = "Study area: x from {@area.west} to {@area.east} m, "
+  text.add("y from {@area.south} to {@area.north} m, {area_text(@area.square_meters())}\n")
+  for group in Group.all {
+    islets = @coasts.points.filter(point => point.group == group).map(point => point.islet)
+    text.add("{@coasts.name_of(group)}: {islets.size.with_noun("point")}")
+    text.add(" on {Set.of(islets).size.with_noun("islet")}\n")
+  }
+
+  text
+}
+
+fn Report.line_section(self, title: Str, traced: [Line]) -> Text {
+  if traced.is_empty() { return "{title}: none in the study area\n" }
+
+  labels = @coasts.labels()
+  var text = "{title}, with {@coasts.name_of(:first)} on the left\n"
+  for index, line in traced {
+    text.add("\nLine {index + 1}: {@kind_of(line)}, ")
+    text.add("{line.stretches.size.with_noun("stretch", "stretches")}\n")
+    text.add(@route(line, labels))
+  }
+
+  text
+}
+
+fn Report.kind_of(self, line: Line) -> Text {
+  group = line.enclosed_group() else return "from edge to edge"
+  "closed loop with {@coasts.name_of(group)} inside"
+}
+
+// The turning points, and between each two of them the points that control that stretch.
+fn Report.route(self, line: Line, labels: Map<Point, List<Text>>) -> Text {
+  var text = "  {position_text(line.start())}\n"
+  for stretch in line.stretches {
+    first = labels[stretch.controls.first].join(" = ")
+    second = labels[stretch.controls.second].join(" = ")
+    text.add("      between {first} ({@coasts.name_of(:first)})")
+    text.add(" and {second} ({@coasts.name_of(:second)})\n")
+    text.add("  {position_text(stretch.end)}\n")
+  }
+
+  text
+}
+
+fn position_text(place: Position) -> Text {
+  if place.x.is_whole() and place.y.is_whole() { return "{place}" }
+  "{place}, about ({meters(place.x)}, {meters(place.y)})"
+}
+
+fn meters(exact: Fraction) -> Meters { Meters.units(exact.mul(Fraction.whole(1000)).round()) }
+
+fn Report.area_section(self, title: Str, shares: Shares) -> Text {
+  whole = @area.square_meters()
+  var rows = List<List<Text>>()
+  for group in Group.all {
+    percent = Percent.units(shares.in_parts(group, 10_000, @area))
+    rows.push([
+      "  {@coasts.name_of(group)}",
+      area_text(shares.in_parts(group, whole, @area)),
+      "{percent}%",
+    ])
+  }
+
+  rows.push(["  Total", area_text(whole), "100.00%"])
+  var text = "{title}\n{unicode.format_table(rows, [:left, :right, :right])}"
+  if @shows_exact {
+    for group in Group.all {
+      text.add("  {@coasts.name_of(group)} has exactly {shares.of(group)} m²\n")
+    }
+  }
+
+  text
+}
+
+fn area_text(square_meters: Int) -> Text {
+  "{SquareKilometers.units(square_meters).text().with_commas()} km²"
+}
