@@ -1,14 +1,27 @@
 // Puts the steps together: from a survey to its halfway line and the groups' areas.
 import ./areas { Shares }
+import ./fraction { Fraction }
 import ./halfway
 import ./lines { Line }
-import ./plane { Rectangle }
-import ./survey { Survey }
+import ./plane { Point, Rectangle }
+import ./survey { Islet, Survey }
 
-pub data Division { lines: List<Line>, shares: Shares }
+// `labels` names the coastal points that the division was drawn from.
+pub data Division { lines: List<Line>, shares: Shares, labels: Map<Point, List<Text>> }
 
 pub fn divide(coasts: Survey, area: Rectangle) -> Division {
   sites = coasts.sites()
   traced = lines.join(halfway.find_stretches(sites, area))
-  Division { lines: traced, shares: areas.measure(traced, sites, area) }
+  Division { lines: traced, shares: areas.measure(traced, sites, area), labels: coasts.labels() }
+}
+
+// What becomes of the division if an islet is ignored. `moved` is the area that changes sides.
+pub data Influence { islet: Islet, without: Division, moved: Fraction }
+
+// Ignoring an islet brings its group nearer to no place. So area only changes sides one way, and
+// the group's net loss is all of it.
+pub fn influence(islet: Islet, coasts: Survey, area: Rectangle, before: Shares) -> Influence {
+  without = divide(coasts.without(islet), area)
+  moved = before.of(islet.group).sub(without.shares.of(islet.group))
+  Influence { islet, without, moved }
 }

@@ -71,6 +71,46 @@ test "rounded areas add up even when both end in a half" with scenarios {
   })
 }
 
+test "ignoring an islet adds the other line and the area that changes sides" with scenarios {
+  // Without Calf, E has everything east of x = 1.5, which is 7.5 m by 18 m.
+  added = """
+
+    Halfway line without Calf, with W on the left
+
+    Line 1: from edge to edge, 1 stretch
+      (3/2, -9), about (1.500, -9.000)
+          between Holm/a (W) and Isle/c (E)
+      (3/2, 9), about (1.500, 9.000)
+
+    Areas without Calf
+      W      0.000189 km²   58.33%
+      E      0.000135 km²   41.67%
+      Total  0.000324 km²  100.00%
+      W has exactly 189 m²
+      E has exactly 135 m²
+
+    Area that changes sides if Calf is ignored
+      0.000040 km², from W to E
+      Exactly 40 m²
+
+    """
+  with_tool(() => {
+    plain = run_command("wedge.csv --area -9 -9 9 9 --exact").stdout
+    expect run_command("wedge.csv --area -9 -9 9 9 --exact --ignore Calf")
+      == CommandResult { stdout: plain + added }
+  })
+}
+
+test "a position that two islets share stays, under the other islet's name" with scenarios {
+  with_tool(() => {
+    printed =
+      run_command("- --area -9 -9 9 9 --ignore Calf", input: wedge + "W,Holm,d,1,3\n").stdout
+    expect printed.count("between Calf/b = Holm/d (W)") == 1
+    expect printed.count("between Holm/d (W)") == 1
+    expect printed.ends_with("  0.000000 km², from W to E\n")
+  })
+}
+
 fn refused(exit_code: u8, message: Str) -> CommandResult {
   CommandResult { exit_code, stderr: "halfway: {message}\n" }
 }
@@ -87,6 +127,21 @@ test "bad points exit with 1, and a bad command line with 2" with scenarios {
       == refused(2, "--area: needs WEST below EAST, and SOUTH below NORTH (see --help)")
     expect run_command("wedge.csv --area 0 0 1 1000000001")
       == refused(2, "--area must be -1000000000 to 1000000000 (see --help)")
+  })
+}
+
+test "the islet has to be named so that only one fits" with scenarios {
+  input = wedge + "E,Calf,d,9,9\n"
+  with_tool(() => {
+    expect run_command("- --area 0 0 9 9 --ignore Cow", input)
+      == refused(1, "no islet is named Cow")
+    expect run_command("- --area 0 0 9 9 --ignore Calf", input)
+      == refused(1, "both groups have an islet Calf: write W/Calf or E/Calf")
+    printed = run_command("- --area 0 0 9 9 --ignore E/Calf", input).stdout
+    (_, some(after)) = printed.cut_text("without Calf") else panic("the report has a second part")
+    expect after.contains("Calf/b")
+      and not after.contains("Calf/d")
+      and after.ends_with("from E to W\n")
   })
 }
 

@@ -45,5 +45,9 @@ pub fn Rectangle.center(self) -> Point {
 // One of the two island groups.
 pub type Group = first | second
 
+pub fn Group.other(self) -> Group {
+  if self is :first { :second } else { :first }
+}
+
 // A coastal point, with only what the geometry needs of it.
 pub data Site { at: Point, group: Group }

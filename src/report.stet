@@ -1,6 +1,6 @@
 // Writes the report.
 import unicode
-import ./analysis { Division }
+import ./analysis { Division, Influence }
 import ./areas { Shares }
 import ./fraction { Fraction }
 import ./lines { Line }
@@ -18,9 +18,19 @@ pub data Report { coasts: read Survey, area: Rectangle, shows_exact: Bool }
 pub fn Report.overview(self, division: Division) -> Text {
   [
     @summary(),
-    @line_section("Halfway line", division.lines),
+    @line_section("Halfway line", division),
     @area_section("Areas", division.shares),
   ].join("\n")
+}
+
+pub fn Report.influence(self, influence: Influence) -> Text {
+  name = influence.islet.name
+  sections = [
+    @line_section("Halfway line without {name}", influence.without),
+    @area_section("Areas without {name}", influence.without.shares),
+    @change_section(influence),
+  ]
+  sections.join("\n")
 }
 
 fn Report.summary(self) -> Text {
@@ -35,15 +45,14 @@ fn Report.summary(self) -> Text {
   text
 }
 
-fn Report.line_section(self, title: Str, traced: [Line]) -> Text {
-  if traced.is_empty() { return "{title}: none in the study area\n" }
+fn Report.line_section(self, title: Str, division: Division) -> Text {
+  if division.lines.is_empty() { return "{title}: none in the study area\n" }
 
-  labels = @coasts.labels()
   var text = "{title}, with {@coasts.name_of(:first)} on the left\n"
-  for index, line in traced {
+  for index, line in division.lines {
     text.add("\nLine {index + 1}: {@kind_of(line)}, ")
     text.add("{line.stretches.size.with_noun("stretch", "stretches")}\n")
-    text.add(@route(line, labels))
+    text.add(@route(line, division.labels))
   }
 
   text
@@ -95,6 +104,15 @@ fn Report.area_section(self, title: Str, shares: Shares) -> Text {
     }
   }
 
+  text
+}
+
+fn Report.change_section(self, influence: Influence) -> Text {
+  islet = influence.islet
+  var text = "Area that changes sides if {islet.name} is ignored\n"
+  text.add("  {area_text(influence.moved.round())}, from {@coasts.name_of(islet.group)}")
+  text.add(" to {@coasts.name_of(islet.group.other())}\n")
+  if @shows_exact { text.add("  Exactly {influence.moved} m²\n") }
   text
 }
 

@@ -4,6 +4,9 @@ import ./plane { Coordinate, Group, Point, Site }
 
 pub data CoastalPoint { group: Group, islet: Text, name: Text, at: Point }
 
+// An island that the groups share counts as one islet of each.
+pub data Islet { group: Group, name: Text }
+
 // The groups never share a position, though several points of one group may.
 pub type Survey { first_name: Text, second_name: Text, pub readonly points: List<CoastalPoint> }
 
@@ -95,4 +98,26 @@ pub fn Survey.labels(self) -> Map<Point, List<Text>> {
   var labels = Map<Point, List<Text>>()
   for point in @points { labels.get_or_insert(point.at, []).push(point.label()) }
   labels
+}
+
+// Finds an islet by its name, or by GROUP/NAME.
+pub fn Survey.find_islet(self, wanted: Str) -> Islet {
+  islets = Set.of(@points.map(point => Islet { group: point.group, name: point.islet })).keys()
+  if islets.filter(islet => @full_name(islet) == wanted) is [islet] { return islet }
+
+  match islets.filter(islet => islet.name == wanted) {
+    [islet] => islet
+    [] => fail Refusal { reason: "no islet is named {wanted}" }
+    [one, other, ..] => fail Refusal {
+      reason: "both groups have an islet {wanted}: write {@full_name(one)} or {@full_name(other)}",
+    }
+  }
+}
+
+fn Survey.full_name(self, islet: Islet) -> Text { "{@name_of(islet.group)}/{islet.name}" }
+
+// If this is its group's only islet, that group is left with no points.
+pub fn Survey.without(self, islet: Islet) -> Survey {
+  kept = @points.filter(point => point.group != islet.group or point.islet != islet.name)
+  Survey { ..self, points: kept }
 }

@@ -1,0 +1,32 @@
+import ./maps { Sketch, rectangle }
+import ./model
+import ./plane { Group, Site }
+
+test "ignoring a group's only islet moves all of its area" {
+  coasts = Survey.parse("group,islet,point,x,y\nW,Holm,a,0,5\nE,Rock,b,7,5\n")
+  area = rectangle(0, 0, 10, 10)
+  found = influence(coasts.find_islet("Rock"), coasts, area, divide(coasts, area).shares)
+  expect found.without.lines.is_empty() and found.moved == Fraction.whole(65)
+}
+
+test "the area that changes sides is what the other group gains in the model" (
+  sketch: Sketch,
+  owner: Group,
+) {
+  (sites, area) = (sketch.sites(), sketch.area())
+  if Set.of(sites.map(site => site.group)).size < 2 { return }
+
+  var text = "group,islet,point,x,y\n", kept = List<Site>(), owned = 0
+  for index, site in sites {
+    if site.group == owner { owned += 1 }
+    islet = if site.group == owner and owned % 2 == 1 { "Rock" } else { "Main" }
+    if islet == "Main" { kept.push(site) }
+    text.add("{site.group.name},{islet},{index},{site.at.x},{site.at.y}\n")
+  }
+
+  coasts = Survey.parse(text)
+  moved = influence(coasts.find_islet("Rock"), coasts, area, divide(coasts, area).shares).moved
+  other = owner.other()
+  expect moved == model.area_of(other, kept, area).sub(model.area_of(other, sites, area))
+  expect not moved.is_below(Fraction.whole(0))
+}
