@@ -1,7 +1,10 @@
 // Finds the part of the halfway line that one pair of coastal points controls. It lies on their
 // perpendicular bisector, which each edge of the area and each other point cuts short on one side.
 import ./fraction { Fraction }
+import ./meaning { Place }
 import ./plane { Point, Position, Rectangle, Site, max_coordinate }
+
+part proofs/bisector
 
 // A point of the first group and a point of the second.
 pub data Pair { first: Point, second: Point }
@@ -11,7 +14,8 @@ pub data Pair { first: Point, second: Point }
 pub data Offset { numerator: Int, denominator: Int } where denominator > 0
 
 // The part of a bisector between two offsets, including both.
-pub data Span { low: Offset, high: Offset }
+pub type Span { pub readonly low: Offset, pub readonly high: Offset }
+  claim @low.ratio().is_at_most(@high.ratio())
 
 // Allows the offsets t for which slope * t <= bound.
 data Limit { slope: Int, bound: Int }
@@ -20,6 +24,31 @@ data Limit { slope: Int, bound: Int }
 const whole_map = Span {
   low: Offset { numerator: -4 * max_coordinate, denominator: 1 },
   high: Offset { numerator: 4 * max_coordinate, denominator: 1 },
+}
+
+// An Offset with numbers of any size, for claims.
+pub spec data Ratio { numerator: Int, denominator: Int } where denominator > 0
+
+pub spec fn Offset.ratio(self) -> Ratio {
+  Ratio { numerator: @numerator, denominator: @denominator }
+}
+
+pub spec fn Ratio.is_at_most(self, other: Ratio) -> Bool {
+  opaque
+  @numerator * other.denominator <= other.numerator * @denominator
+}
+
+pub spec fn Span.has(self, t: Ratio) -> Bool {
+  @low.ratio().is_at_most(t) and t.is_at_most(@high.ratio())
+}
+
+pub spec fn Pair.place(self, t: Ratio) -> Place {
+  opaque
+  Place {
+    x: (@first.x + @second.x) * t.denominator + (@first.y - @second.y) * t.numerator,
+    y: (@first.y + @second.y) * t.denominator + (@second.x - @first.x) * t.numerator,
+    scale: 2 * t.denominator,
+  }
 }
 
 // The direction along the bisector that has the first point on its left.
@@ -38,13 +67,31 @@ pub fn Pair.position(self, offset: Offset) -> Position {
 // a single place.
 pub fn Pair.controlled_span(self, sites: [Site], area: Rectangle) -> Span? {
   require @first != @second
+  claim every t: Ratio {
+    (result is some(found) and found.has(t))
+      == (@place(t).is_in(area) and @place(t).has_none_nearer(@first, sites))
+  }
 
   var span = try @span_inside(area)
-  for site in sites { span = try span.cut(@limit_from(site.at)) }
+  for index, site in sites {
+    invariant every t: Ratio {
+      span.has(t) == (@place(t).is_in(area) and @place(t).has_none_nearer(@first, sites[..index]))
+    }
+
+    span = try span.cut(@limit_from(site.at))
+  }
+
   span
 }
 
 fn Pair.span_inside(self, area: Rectangle) -> Span? {
+  require @first != @second
+  claim every t: Ratio {
+    (result is some(found) and found.has(t)) == @place(t).is_in(area)
+  } by {
+    whole_map_is_enough(self, area, t)
+  }
+
   (east, north) = @heading()
   (twice_x, twice_y) = (@first.x + @second.x, @first.y + @second.y)
   var span = try whole_map.cut(Limit { slope: east, bound: 2 * area.east - twice_x })
@@ -55,6 +102,12 @@ fn Pair.span_inside(self, area: Rectangle) -> Span? {
 
 // Allows the offsets at which `rival` is no nearer than the pair.
 fn Pair.limit_from(self, rival: Point) -> Limit {
+  claim every t: Ratio {
+    result.admits(t) == (@place(t).remoteness(@first) <= @place(t).remoteness(rival))
+  } by {
+    limit_compares_distances(self, rival, result, t)
+  }
+
   (east, north) = @heading()
   (dx, dy) = (rival.x - @first.x, rival.y - @first.y)
   Limit {
@@ -72,10 +125,16 @@ pub fn Span.joined(self, other: Span) -> Span {
 }
 
 fn Offset.is_at_most(self, other: Offset) -> Bool {
+  claim result == @ratio().is_at_most(other.ratio())
+
   i128(@numerator) * other.denominator <= i128(other.numerator) * @denominator
 }
 
 fn Span.cut(self, limit: Limit) -> Span? {
+  claim every t: Ratio {
+    (result is some(rest) and rest.has(t)) == (@has(t) and limit.admits(t))
+  }
+
   match (limit.allows(@low), limit.allows(@high)) {
     (true, true) => self
     (true, false) => Span { low: @low, high: limit.edge() }
@@ -85,6 +144,8 @@ fn Span.cut(self, limit: Limit) -> Span? {
 }
 
 fn Limit.allows(self, offset: Offset) -> Bool {
+  claim result == @admits(offset.ratio())
+
   i128(@slope) * offset.numerator <= i128(@bound) * offset.denominator
 }
 

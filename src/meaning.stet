@@ -1,0 +1,31 @@
+// What "halfway" means. The other modules' claims are stated in these terms, and none of this runs.
+import ./bisector { Pair }
+import ./plane { Point, Rectangle, Site }
+
+// Any place whose coordinates are fractions: (x / scale, y / scale), with numbers of any size.
+pub spec data Place { x: Int, y: Int, scale: Int } where scale > 0
+
+// The squared distance to a point, times the square of the scale.
+pub spec fn Place.remoteness(self, point: Point) -> Int {
+  opaque
+  (dx, dy) = (@x - point.x * @scale, @y - point.y * @scale)
+  dx * dx + dy * dy
+}
+
+pub spec fn Place.is_in(self, area: Rectangle) -> Bool {
+  opaque
+  area.west * @scale <= @x <= area.east * @scale
+    and area.south * @scale <= @y <= area.north * @scale
+}
+
+pub spec fn Place.has_none_nearer(self, point: Point, sites: [Site]) -> Bool {
+  every site in sites { @remoteness(point) <= @remoteness(site.at) }
+}
+
+// The pair is a point of each group, they're equally far from this place, and no point is nearer.
+pub spec fn Place.is_halfway(self, pair: Pair, sites: [Site]) -> Bool {
+  sites.has(Site { at: pair.first, group: :first })
+    and sites.has(Site { at: pair.second, group: :second })
+    and @remoteness(pair.first) == @remoteness(pair.second)
+    and @has_none_nearer(pair.first, sites)
+}

@@ -1,0 +1,66 @@
+part of bisector
+
+spec fn Limit.admits(self, t: Ratio) -> Bool {
+  opaque
+  @slope * t.numerator <= @bound * t.denominator
+}
+
+pub proof fn order_is_transitive(t: Ratio, u: Ratio, v: Ratio) {
+  about t.is_at_most(u), u.is_at_most(v)
+  claim if t.is_at_most(u) and u.is_at_most(v) { t.is_at_most(v) }
+
+  scaling_keeps_order(t.numerator * u.denominator, u.numerator * t.denominator, v.denominator)
+  scaling_keeps_order(u.numerator * v.denominator, v.numerator * u.denominator, t.denominator)
+  scaling_keeps_order(t.numerator * v.denominator, v.numerator * t.denominator, u.denominator)
+}
+
+pub proof fn order_is_total(t: Ratio, u: Ratio) {
+  about t.is_at_most(u)
+  claim t.is_at_most(u) or u.is_at_most(t)
+}
+
+// A limit admits the offsets on one side of its edge, or else all or none of them.
+proof fn limit_is_one_sided(limit: Limit, t: Ratio) {
+  about limit.admits(t)
+  claim if limit.slope > 0 {
+    limit.admits(t) == t.is_at_most(Ratio { numerator: limit.bound, denominator: limit.slope })
+  }
+
+  claim if limit.slope < 0 {
+    limit.admits(t) == Ratio { numerator: -limit.bound, denominator: -limit.slope }.is_at_most(t)
+  }
+
+  claim if limit.slope == 0 { limit.admits(t) == (limit.bound >= 0) }
+}
+
+pub proof fn bisector_is_equidistant(pair: Pair, t: Ratio) {
+  about pair.place(t)
+  claim pair.place(t).remoteness(pair.first) == pair.place(t).remoteness(pair.second)
+}
+
+proof fn limit_compares_distances(pair: Pair, rival: Point, limit: Limit, t: Ratio) {
+  spec a = pair.first
+  spec b = pair.second
+
+  require limit.slope == (a.y - b.y) * (rival.x - a.x) + (b.x - a.x) * (rival.y - a.y)
+  require limit.bound == (rival.x - a.x) * (rival.x - b.x) + (rival.y - a.y) * (rival.y - b.y)
+
+  claim limit.admits(t) == (pair.place(t).remoteness(a) <= pair.place(t).remoteness(rival))
+
+  slack = limit.bound * t.denominator - limit.slope * t.numerator
+  prove pair.place(t).remoteness(rival) - pair.place(t).remoteness(a) == 4 * t.denominator * slack
+  scaling_keeps_order(slack, 0, 4 * t.denominator)
+}
+
+// A heading is at least a meter long, so an offset beyond `whole_map` is off the map.
+proof fn whole_map_is_enough(pair: Pair, area: Rectangle, t: Ratio) {
+  require pair.first != pair.second
+  claim if pair.place(t).is_in(area) { whole_map.has(t) }
+
+  reach = 4 * max_coordinate * t.denominator
+  if pair.place(t).is_in(area) {
+    prove -reach <= (pair.first.y - pair.second.y) * t.numerator <= reach
+    prove -reach <= (pair.second.x - pair.first.x) * t.numerator <= reach
+    prove -reach <= t.numerator <= reach
+  }
+}
