@@ -7,7 +7,7 @@ import ./plane { Point, Position, Rectangle, Site, max_coordinate }
 part proofs/bisector
 
 // A point of the first group and a point of the second.
-pub data Pair { first: Point, second: Point }
+pub data Pair { first: Point, second: Point } where first != second
 
 // A place on a pair's bisector: the midpoint, plus this many halves of the pair's heading. It isn't
 // a Fraction because the search compares millions of them.
@@ -55,6 +55,8 @@ pub spec fn Pair.place(self, t: Ratio) -> Place {
 pub fn Pair.heading(self) -> (Int, Int) { (@first.y - @second.y, @second.x - @first.x) }
 
 pub fn Pair.position(self, offset: Offset) -> Position {
+  claim Place.of(result).is_same(@place(offset.ratio()))
+
   (east, north) = @heading()
   (steps, scale) = (i128(offset.numerator), i128(offset.denominator))
   Position {
@@ -66,7 +68,6 @@ pub fn Pair.position(self, offset: Offset) -> Position {
 // Returns the part of the bisector inside `area` where no site is nearer than the pair. That may be
 // a single place.
 pub fn Pair.controlled_span(self, sites: [Site], area: Rectangle) -> Span? {
-  require @first != @second
   claim every t: Ratio {
     (result is some(found) and found.has(t))
       == (@place(t).is_in(area) and @place(t).has_none_nearer(@first, sites))
@@ -85,7 +86,6 @@ pub fn Pair.controlled_span(self, sites: [Site], area: Rectangle) -> Span? {
 }
 
 fn Pair.span_inside(self, area: Rectangle) -> Span? {
-  require @first != @second
   claim every t: Ratio {
     (result is some(found) and found.has(t)) == @place(t).is_in(area)
   } by {
@@ -118,6 +118,12 @@ fn Pair.limit_from(self, rival: Point) -> Limit {
 
 // The shortest span that covers both.
 pub fn Span.joined(self, other: Span) -> Span {
+  claim result.low == @low or result.low == other.low
+  claim result.high == @high or result.high == other.high
+  claim every t: Ratio {
+    if @has(t) or other.has(t) { result.has(t) }
+  }
+
   Span {
     low: if @low.is_at_most(other.low) { @low } else { other.low },
     high: if @high.is_at_most(other.high) { other.high } else { @high },

@@ -12,6 +12,7 @@ pub fn Fraction.whole(number: Int) -> Fraction {
 
 pub fn Fraction.new(numerator: i128, denominator: i128) -> Fraction {
   require denominator > 0
+  claim result.numerator.value() * denominator == numerator * result.denominator.value()
 
   (top, bottom) = (Integer.from_i128(numerator), Integer.from_i128(denominator))
   cancel(top, bottom, gcd(top, bottom))

@@ -1,6 +1,6 @@
 // What "halfway" means. The other modules' claims are stated in these terms, and none of this runs.
 import ./bisector { Pair }
-import ./plane { Point, Rectangle, Site }
+import ./plane { Point, Position, Rectangle, Site }
 
 // Any place whose coordinates are fractions: (x / scale, y / scale), with numbers of any size.
 pub spec data Place { x: Int, y: Int, scale: Int } where scale > 0
@@ -28,4 +28,27 @@ pub spec fn Place.is_halfway(self, pair: Pair, sites: [Site]) -> Bool {
     and sites.has(Site { at: pair.second, group: :second })
     and @remoteness(pair.first) == @remoteness(pair.second)
     and @has_none_nearer(pair.first, sites)
+}
+
+pub spec fn Place.of(position: Position) -> Place {
+  opaque
+  (x, y) = (position.x, position.y)
+  Place {
+    x: x.numerator.value() * y.denominator.value(),
+    y: y.numerator.value() * x.denominator.value(),
+    scale: x.denominator.value() * y.denominator.value(),
+  }
+}
+
+pub spec fn Place.is_same(self, other: Place) -> Bool {
+  opaque
+  @x * other.scale == other.x * @scale and @y * other.scale == other.y * @scale
+}
+
+// Whether this place comes no later than the other, going between the pair with its first point on
+// the left.
+pub spec fn Place.precedes(self, other: Place, pair: Pair) -> Bool {
+  opaque
+  (east, north) = (pair.first.y - pair.second.y, pair.second.x - pair.first.x)
+  (east * @x + north * @y) * other.scale <= (east * other.x + north * other.y) * @scale
 }

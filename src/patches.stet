@@ -14,6 +14,12 @@ pub spec fn Patch.holds(self, place: Place, pair: Pair) -> Bool {
   place.is_in(@area) and place.is_halfway(pair, @sites)
 }
 
+pub fn Patch.points_of(self, group: Group) -> List<Point> {
+  claim every at: Point { result.has(at) == @sites.has(Site { at, group }) }
+
+  @sites.filter(site => site.group == group).map(site => site.at)
+}
+
 // Returns patches that together hold all of the line that's in this one. A patch isn't divided once
 // it has `few_sites` or fewer.
 pub fn Patch.divide(take self, few_sites: Int) -> List<Patch> {
