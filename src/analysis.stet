@@ -1,5 +1,6 @@
 // Puts the steps together: from a survey to its halfway line and the groups' areas.
 import ./areas { Shares }
+import ./bisector { Pair }
 import ./fraction { Fraction }
 import ./halfway
 import ./lines { Line }
@@ -10,6 +11,19 @@ import ./survey { Islet, Survey }
 pub data Division { lines: List<Line>, shares: Shares, labels: Map<Point, List<Text>> }
 
 pub fn divide(coasts: Survey, area: Rectangle) -> Division {
+  // All that's on a line is halfway, and all that's halfway is on a line.
+  claim every line in result.lines {
+    every stretch in line.stretches { stretch.is_exact(coasts.sites(), area) }
+  }
+
+  claim every pair: Pair {
+    if halfway.needs_stretch(pair, coasts.sites(), area) {
+      any line in result.lines {
+        any stretch in line.stretches { stretch.controls == pair }
+      }
+    }
+  }
+
   sites = coasts.sites()
   traced = lines.join(halfway.find_stretches(sites, area))
   Division { lines: traced, shares: areas.measure(traced, sites, area), labels: coasts.labels() }

@@ -18,13 +18,33 @@ pub fn Line.enclosed_group(self) -> Group? {
   if turn(@stretches[@stretches.size - 1], @stretches[0], :first) > 0 { :first } else { :second }
 }
 
+pub spec fn is_on_a_line(stretch: Stretch, lines: [Line]) -> Bool {
+  any line in lines { line.stretches.has(stretch) }
+}
+
 // Returns the open lines and then the loops, each from west to east.
 pub fn join(stretches: [Stretch]) -> List<Line> {
+  claim every stretch: Stretch { is_on_a_line(stretch, result) == stretches.has(stretch) }
+
   // Where lines cross, the way to go on is a choice. Keeping to one group's waters closes the loops
   // around that group's islets, so each group gets a turn.
   first_try = trace_all(stretches, :first)
-  unclosed = first_try.filter(line => not line.is_closed()).flat_map(line => line.stretches)
-  var lines = first_try.filter(line => line.is_closed()) + trace_all(unclosed, :second)
+  loops = first_try.filter(line => line.is_closed())
+  unclosed = stretches_of(first_try.filter(line => not line.is_closed()))
+  in_report_order(loops + trace_all(unclosed, :second))
+}
+
+fn stretches_of(lines: [Line]) -> List<Stretch> {
+  claim every stretch: Stretch { result.has(stretch) == is_on_a_line(stretch, lines) }
+
+  lines.flat_map(line => line.stretches)
+}
+
+fn in_report_order(take lines: List<Line>) -> List<Line> {
+  claim every stretch: Stretch {
+    is_on_a_line(stretch, result) == is_on_a_line(stretch, old lines)
+  }
+
   lines.sort_with((a, b) => is_before(a.stretches[0], b.stretches[0]))
   lines.sort_by(line => line.is_closed())
   lines
@@ -33,7 +53,20 @@ pub fn join(stretches: [Stretch]) -> List<Line> {
 // The stretches, and which of them leave each place.
 data Network { stretches: List<Stretch>, exits: Map<Position, List<Int>> }
 
+// The lines and the path hold the stretches that are marked as used, and no others.
+spec fn Network.accounts_for(self, is_used: [Bool], lines: [Line], path: [Stretch]) -> Bool {
+  is_used.size == @stretches.size
+    and (every index, stretch in @stretches {
+      if is_used[index] { is_on_a_line(stretch, lines) or path.has(stretch) }
+    })
+    and every stretch: Stretch {
+      if is_on_a_line(stretch, lines) or path.has(stretch) { @stretches.has(stretch) }
+    }
+}
+
 fn Network.new(take stretches: List<Stretch>) -> Network {
+  claim is_permutation(result.stretches, old stretches)
+
   // Sorting makes the lines the same whatever order the stretches were found in.
   stretches.sort_with(is_before)
   var exits = Map<Position, List<Int>>()
@@ -42,12 +75,25 @@ fn Network.new(take stretches: List<Stretch>) -> Network {
 }
 
 fn trace_all(stretches: [Stretch], keeping_to: Group) -> List<Line> {
+  claim every stretch: Stretch { is_on_a_line(stretch, result) == stretches.has(stretch) }
+
   network = Network(stretches)
   var lines = List<Line>(), is_used = List.filled(network.stretches.size, false)
 
   // Open lines go first, so that none is entered in its middle. All that's left then is loops.
-  for index in network.entrances() { network.follow(index, keeping_to, edit is_used, edit lines) }
-  for index in 0..is_used.size { network.follow(index, keeping_to, edit is_used, edit lines) }
+  for index in network.entrances() {
+    invariant network.accounts_for(is_used, lines, [])
+
+    network.follow(index, keeping_to, edit is_used, edit lines)
+  }
+
+  for index in 0..is_used.size {
+    invariant network.accounts_for(is_used, lines, [])
+    invariant every done in 0..index { is_used[done] }
+
+    network.follow(index, keeping_to, edit is_used, edit lines)
+  }
+
   lines
 }
 
@@ -73,8 +119,20 @@ fn Network.follow(
   edit is_used: [Bool],
   edit lines: List<Line>,
 ) {
+  proved require @accounts_for(is_used, lines, [])
+  claim @accounts_for(is_used, lines, [])
+  claim every index in 0..is_used.size {
+    if index == first or (old is_used)[index] { is_used[index] }
+  }
+
   var path = List<Stretch>(), passed = Set<Position>(), index = first
   while not is_used[index] {
+    invariant @accounts_for(is_used, lines, path)
+    invariant index == first or is_used[first]
+    invariant every other in 0..is_used.size {
+      if (old is_used)[other] { is_used[other] }
+    }
+
     stretch = @stretches[index]
     is_used[index] = true
     path.push(stretch)
@@ -93,6 +151,10 @@ fn Network.follow(
 
 // Removes the end of the path, from where it left `place`.
 fn cut_loop(edit path: List<Stretch>, place: Position) -> Line {
+  claim every stretch: Stretch {
+    (old path).has(stretch) == (path.has(stretch) or result.stretches.has(stretch))
+  }
+
   from = path.find_last_where(stretch => stretch.start == place) else panic("the path passed here")
   ring = path.split_off(from)
   var west = 0

@@ -90,6 +90,10 @@ pub fn Survey.name_of(self, group: Group) -> Str {
 
 // One site for each position that has a point.
 pub fn Survey.sites(self) -> List<Site> {
+  claim every site: Site {
+    result.has(site) == any point in @points { point.at == site.at and point.group == site.group }
+  }
+
   Set.of(@points.map(point => Site { at: point.at, group: point.group })).keys()
 }
 
