@@ -11,6 +11,8 @@ import ./survey { Islet, Survey }
 pub data Division { lines: List<Line>, shares: Shares, labels: Map<Point, List<Text>> }
 
 pub fn divide(coasts: Survey, area: Rectangle) -> Division {
+  claim result.shares.add_up_to(area)
+
   // All that's on a line is halfway, and all that's halfway is on a line.
   claim every line in result.lines {
     every stretch in line.stretches { stretch.is_exact(coasts.sites(), area) }

@@ -6,6 +6,7 @@ import ./plane { Group, Point, Position, Rectangle, Site }
 
 // Square meters for each group.
 pub data Shares { first: Fraction, second: Fraction }
+  where not first.numerator.negative, not second.numerator.negative
 
 pub fn Shares.of(self, group: Group) -> Fraction {
   match group {
@@ -14,18 +15,23 @@ pub fn Shares.of(self, group: Group) -> Fraction {
   }
 }
 
-// A group's share to the nearest part, if the study area has `parts` equal parts. Only the first
-// group's is rounded, so that the two still add up.
-pub fn Shares.in_parts(self, group: Group, parts: Int, area: Rectangle) -> Int {
+pub spec fn Shares.add_up_to(self, area: Rectangle) -> Bool {
+  Fraction.whole((area.east - area.west) * (area.north - area.south)).is_sum(@first, @second)
+}
+
+// The two shares to the nearest part, if the study area has `parts` equal parts. Only the first is
+// rounded, so that they still add up.
+pub fn Shares.in_parts(self, parts: Int, area: Rectangle) -> [Int; 2] {
+  claim result[0] + result[1] == parts
+
   first = @first.mul(Fraction(parts, area.square_meters())).round()
-  match group {
-    :first => first
-    :second => parts - first
-  }
+  [first, parts - first]
 }
 
 // `traced` has to be the whole halfway line of these sites in this area.
 pub fn measure(traced: [Line], sites: [Site], area: Rectangle) -> Shares {
+  claim result.add_up_to(area)
+
   whole = Fraction.whole(area.square_meters())
 
   // Taken in the order of the line, much of each term's denominator cancels with the next one's.

@@ -6,7 +6,14 @@ import big { Integer }
 pub type Fraction { pub readonly numerator: Integer, pub readonly denominator: Integer }
   claim @denominator.value() > 0
 
+pub spec fn Fraction.is_sum(self, a: Fraction, b: Fraction) -> Bool {
+  top = a.numerator.value() * b.denominator.value() + b.numerator.value() * a.denominator.value()
+  @numerator.value() * a.denominator.value() * b.denominator.value() == top * @denominator.value()
+}
+
 pub fn Fraction.whole(number: Int) -> Fraction {
+  claim result.numerator.value() == number and result.denominator.value() == 1
+
   Fraction { numerator: Integer.from_int(number), denominator: Integer.from_int(1) }
 }
 
@@ -21,6 +28,8 @@ pub fn Fraction.new(numerator: i128, denominator: i128) -> Fraction {
 // This is Knuth's way (TAOCP 4.5.1). Adding a short fraction to a long one never takes the gcd of
 // two long numbers, which keeps a long sum quick.
 pub fn Fraction.add(self, other: Fraction) -> Fraction {
+  claim result.is_sum(self, other)
+
   common = gcd(@denominator, other.denominator)
   own_part = divide_exactly(@denominator, common)
   other_part = divide_exactly(other.denominator, common)
@@ -29,6 +38,8 @@ pub fn Fraction.add(self, other: Fraction) -> Fraction {
 }
 
 pub fn Fraction.sub(self, other: Fraction) -> Fraction {
+  claim @is_sum(result, other)
+
   @add(Fraction { numerator: other.numerator.neg(), denominator: other.denominator })
 }
 
@@ -57,6 +68,7 @@ pub Fraction is Shown {
 
 fn cancel(top: Integer, bottom: Integer, factor: Integer) -> Fraction {
   proved require bottom.value() > 0, factor.value() >= 0
+  claim result.numerator.value() * bottom.value() == top.value() * result.denominator.value()
 
   Fraction { numerator: divide_exactly(top, factor), denominator: divide_exactly(bottom, factor) }
 }

@@ -86,14 +86,11 @@ fn meters(exact: Fraction) -> Meters { Meters.units(exact.mul(Fraction.whole(100
 
 fn Report.area_section(self, title: Str, shares: Shares) -> Text {
   whole = @area.square_meters()
+  (square_meters, hundredths) = (shares.in_parts(whole, @area), shares.in_parts(10_000, @area))
   var rows = List<List<Text>>()
-  for group in Group.all {
-    percent = Percent.units(shares.in_parts(group, 10_000, @area))
-    rows.push([
-      "  {@coasts.name_of(group)}",
-      area_text(shares.in_parts(group, whole, @area)),
-      "{percent}%",
-    ])
+  for index, group in Group.all {
+    percent = Percent.units(hundredths[index])
+    rows.push(["  {@coasts.name_of(group)}", area_text(square_meters[index]), "{percent}%"])
   }
 
   rows.push(["  Total", area_text(whole), "100.00%"])

@@ -122,6 +122,11 @@ fn Survey.full_name(self, islet: Islet) -> Text { "{@name_of(islet.group)}/{isle
 
 // If this is its group's only islet, that group is left with no points.
 pub fn Survey.without(self, islet: Islet) -> Survey {
+  claim every point: CoastalPoint {
+    result.points.has(point)
+      == (@points.has(point) and Islet { group: point.group, name: point.islet } != islet)
+  }
+
   kept = @points.filter(point => point.group != islet.group or point.islet != islet.name)
   Survey { ..self, points: kept }
 }
