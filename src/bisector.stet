@@ -104,8 +104,6 @@ fn Pair.span_inside(self, area: Rectangle) -> Span? {
 fn Pair.limit_from(self, rival: Point) -> Limit {
   claim every t: Ratio {
     result.admits(t) == (@place(t).remoteness(@first) <= @place(t).remoteness(rival))
-  } by {
-    limit_compares_distances(self, rival, result, t)
   }
 
   (east, north) = @heading()

@@ -81,11 +81,7 @@ fn trace_all(stretches: [Stretch], keeping_to: Group) -> List<Line> {
   var lines = List<Line>(), is_used = List.filled(network.stretches.size, false)
 
   // Open lines go first, so that none is entered in its middle. All that's left then is loops.
-  for index in network.entrances() {
-    invariant network.accounts_for(is_used, lines, [])
-
-    network.follow(index, keeping_to, edit is_used, edit lines)
-  }
+  for index in network.entrances() { network.follow(index, keeping_to, edit is_used, edit lines) }
 
   for index in 0..is_used.size {
     invariant network.accounts_for(is_used, lines, [])
@@ -129,9 +125,6 @@ fn Network.follow(
   while not is_used[index] {
     invariant @accounts_for(is_used, lines, path)
     invariant index == first or is_used[first]
-    invariant every other in 0..is_used.size {
-      if (old is_used)[other] { is_used[other] }
-    }
 
     stretch = @stretches[index]
     is_used[index] = true

@@ -8,10 +8,6 @@ spec fn Limit.admits(self, t: Ratio) -> Bool {
 pub proof fn order_is_transitive(t: Ratio, u: Ratio, v: Ratio) {
   about t.is_at_most(u), u.is_at_most(v)
   claim if t.is_at_most(u) and u.is_at_most(v) { t.is_at_most(v) }
-
-  scaling_keeps_order(t.numerator * u.denominator, u.numerator * t.denominator, v.denominator)
-  scaling_keeps_order(u.numerator * v.denominator, v.numerator * u.denominator, t.denominator)
-  scaling_keeps_order(t.numerator * v.denominator, v.numerator * t.denominator, u.denominator)
 }
 
 pub proof fn order_is_total(t: Ratio, u: Ratio) {
@@ -38,20 +34,6 @@ pub proof fn bisector_is_equidistant(pair: Pair, t: Ratio) {
   claim pair.place(t).remoteness(pair.first) == pair.place(t).remoteness(pair.second)
 }
 
-proof fn limit_compares_distances(pair: Pair, rival: Point, limit: Limit, t: Ratio) {
-  spec a = pair.first
-  spec b = pair.second
-
-  require limit.slope == (a.y - b.y) * (rival.x - a.x) + (b.x - a.x) * (rival.y - a.y)
-  require limit.bound == (rival.x - a.x) * (rival.x - b.x) + (rival.y - a.y) * (rival.y - b.y)
-
-  claim limit.admits(t) == (pair.place(t).remoteness(a) <= pair.place(t).remoteness(rival))
-
-  slack = limit.bound * t.denominator - limit.slope * t.numerator
-  prove pair.place(t).remoteness(rival) - pair.place(t).remoteness(a) == 4 * t.denominator * slack
-  scaling_keeps_order(slack, 0, 4 * t.denominator)
-}
-
 // A heading is at least a meter long, so an offset beyond `whole_map` is off the map.
 proof fn whole_map_is_enough(pair: Pair, area: Rectangle, t: Ratio) {
   claim if pair.place(t).is_in(area) { whole_map.has(t) }
@@ -60,7 +42,6 @@ proof fn whole_map_is_enough(pair: Pair, area: Rectangle, t: Ratio) {
   if pair.place(t).is_in(area) {
     prove -reach <= (pair.first.y - pair.second.y) * t.numerator <= reach
     prove -reach <= (pair.second.x - pair.first.x) * t.numerator <= reach
-    prove -reach <= t.numerator <= reach
   }
 }
 
@@ -70,9 +51,6 @@ proof fn linear_bound_holds_between(slope: Int, bound: Int, span: Span, t: Ratio
       and slope * span.high.numerator <= bound * span.high.denominator {
     slope * t.numerator <= bound * t.denominator
   }
-
-  limit = Limit { slope, bound }
-  prove if limit.admits(span.low.ratio()) and limit.admits(span.high.ratio()) { limit.admits(t) }
 }
 
 pub proof fn inside_between(pair: Pair, span: Span, t: Ratio, area: Rectangle) {

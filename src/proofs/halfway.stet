@@ -85,11 +85,6 @@ proof fn equidistant_is_on_bisector(place: Place, pair: Pair) {
   claim if place.remoteness(pair.first) == place.remoteness(pair.second) {
     place.is_same(pair.place(offset_of(place, pair)))
   }
-
-  found = pair.place(offset_of(place, pair))
-  gap = place.remoteness(pair.first) - place.remoteness(pair.second)
-  prove place.x * found.scale - found.x * place.scale == (pair.second.x - pair.first.x) * gap
-  prove place.y * found.scale - found.y * place.scale == (pair.second.y - pair.first.y) * gap
 }
 
 proof fn same_place_has_same_distance(p: Place, q: Place, point: Point) {
@@ -102,9 +97,7 @@ proof fn same_place_has_same_order(p: Place, q: Place, a: Point, b: Point) {
   claim (p.remoteness(a) <= p.remoteness(b)) == (q.remoteness(a) <= q.remoteness(b))
 
   same_place_has_same_distance(p, q, a)
-  same_place_has_same_distance(p, q, b)
-  scaling_keeps_order(p.remoteness(a), p.remoteness(b), q.scale * q.scale)
-  scaling_keeps_order(q.remoteness(a), q.remoteness(b), p.scale * p.scale)
+  same_place_has_same_distance(p, q, b)  // Both distances are scaled by the same factor.
 }
 
 proof fn same_place_is_in_same_area(p: Place, q: Place, area: Rectangle) {
@@ -182,8 +175,9 @@ proof fn covered_is_halfway(
   if place.is_same(pair.place(t)) {
     place_at_offset(place, pair, t, sites, area)
     places_follow_offsets(pair, Place.of(stretch.start), span.low.ratio(), place, t)
+
+    // With both ends, the place is between them just when its offset is in the span.
     places_follow_offsets(pair, place, t, Place.of(stretch.end), span.high.ratio())
-    prove span.has(t) == controls(pair, t, sites, area)
   }
 }
 

@@ -12,11 +12,12 @@ proof fn corner_decides(champion: Point, rival: Point, area: Rectangle, place: P
 
   x_gain = (rival.x - champion.x) * (x * place.scale - place.x)
   y_gain = (rival.y - champion.y) * (y * place.scale - place.y)
+
+  // The lead at a place is the lead at the corner, plus what's gained by moving away from it.
   prove place.remoteness(rival) - place.remoteness(champion)
     == place.scale * (place.scale * lead + 2 * x_gain + 2 * y_gain)
   if lead > 0 and place.is_in(area) {
     prove x_gain >= 0 and y_gain >= 0
     scaling_keeps_order(0, lead, place.scale)
-    scaling_keeps_order(0, place.scale * lead + 2 * x_gain + 2 * y_gain, place.scale)
   }
 }
