@@ -4,7 +4,9 @@ import ./plane { Group, Position }
 
 // Each stretch starts where the one before it ends. A line passes through no place twice, except
 // that a loop ends where it starts, at its westernmost turning point.
-pub type Line { pub readonly stretches: List<Stretch> } where stretches.size > 0
+pub type Line { pub readonly stretches: List<Stretch> }
+  where stretches.size > 0,
+    every i in 1..stretches.size { stretches[i - 1].end == stretches[i].start }
 
 pub fn Line.start(self) -> Position { @stretches[0].start }
 pub fn Line.end(self) -> Position { @stretches[@stretches.size - 1].end }

@@ -1,0 +1,21 @@
+#!/bin/sh
+# Runs the built program, $PROGRAM, on 90,601 points whose answer is known. They're a grid of 1 km
+# squares far from the origin, in which 900 isolated rocks belong to the other group.
+set -eu
+
+awk 'BEGIN {
+  print "group,islet,point,x,y"
+  for (i = 0; i <= 300; i++) for (j = 0; j <= 300; j++) {
+    owner = (i % 10 == 5 && j % 10 == 5) ? "Rocks,Rock " i "-" j : "Reefs,Reef"
+    printf "%s,%d-%d,%d,%d\n", owner, i, j, 999700000 + 1000 * i, -1000000000 + 1000 * j
+  }
+}' > points.csv
+
+"$PROGRAM" points.csv --area 999700000 -1000000000 1000000000 -999700000 --ignore 'Rock 15-25' > out
+
+# There are 900 loops with the rock, and 899 without it.
+test "$(grep -c '^Line' out)" = 1799
+test "$(grep -c 'closed loop with Rocks inside, 4 stretches' out)" = 1799
+grep -qF 'Rocks     900.000000 km²    1.00%' out
+grep -qF 'Reefs  89,100.000000 km²   99.00%' out
+grep -qxF '  1.000000 km², from Rocks to Reefs' out
