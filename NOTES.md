@@ -11,3 +11,15 @@
 3. No part of the line inside the study area is left out. In particular, a closed loop around an isolated islet is never dropped.
 4. The groups' areas add up to the whole study area, both exactly and as printed.
 5. Ignoring an islet never gains its own group any area, and what that group loses the other gains.
+
+## Other rules
+- Only the listed points count. The coast between two of them isn't filled in.
+- Points outside the study area still control the line inside it.
+- The study area includes its edges, so a line along an edge is reported. One that only touches the area at a single place isn't.
+- A new stretch begins wherever a controlling point changes, even if the line goes straight on.
+- Open lines are listed before loops, each kind from west to east by where it starts. A loop starts at its westernmost turning point, or the southern one of two.
+- A loop that the study area's edge cuts is reported as the open lines that remain.
+- Lines can cross where four or more points are equally near. They're then joined so as to close loops. Each stretch is listed once, so if loops around both groups share one, the first group's loop gets it, and the other loop's stretches are listed in the lines around it.
+- Points of one group may share a position, and are then named together, as in `Calf/b = Holm/d`. An exactly repeated row counts once. One name for two positions on an islet is refused.
+- Names are matched exactly, including their case, once the spaces around them are removed. They can't be blank or hold control characters.
+- Areas are printed to the nearest square meter. The second group gets the rest, so that the two add up. The area that changes sides is rounded from its exact value, and so may differ by a square meter from the difference between the two tables.
