@@ -42,9 +42,9 @@ pub spec fn needs_stretch(pair: Pair, sites: [Site], area: Rectangle) -> Bool {
   }
 }
 
-// Returns the stretches inside `area`, in no particular order. No two sites may be at one place.
-// `few_sites` only affects the speed.
+// Returns the stretches inside `area`, in no particular order. `few_sites` only affects the speed.
 pub fn find_stretches(sites: [Site], area: Rectangle, few_sites: Int = 12) -> List<Stretch> {
+  proved require plane.are_apart(sites)
   claim every stretch in result { stretch.is_exact(sites, area) }
   claim every pair: Pair {
     if needs_stretch(pair, sites, area) {

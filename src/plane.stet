@@ -51,3 +51,9 @@ pub fn Group.other(self) -> Group {
 
 // A coastal point, with only what the geometry needs of it.
 pub data Site { at: Point, group: Group }
+
+pub spec fn are_apart(sites: [Site]) -> Bool {
+  every j in 0..sites.size {
+    every i in 0..j { sites[i].at != sites[j].at }
+  }
+}

@@ -7,8 +7,13 @@ pub data CoastalPoint { group: Group, islet: Text, name: Text, at: Point }
 // An island that the groups share counts as one islet of each.
 pub data Islet { group: Group, name: Text }
 
-// The groups never share a position, though several points of one group may.
 pub type Survey { first_name: Text, second_name: Text, pub readonly points: List<CoastalPoint> }
+  // The groups never share a position, though several points of one group may.
+  claim every one in @points {
+    every other in @points {
+      if one.at == other.at { one.group == other.group }
+    }
+  }
 
 // Why the input can't be used, in words for the analyst.
 pub data Refusal { reason: Text }
@@ -28,6 +33,8 @@ pub fn Survey.parse(text: Str) -> Survey {
 
   var points = Map<(Group, Text, Text), CoastalPoint>(), owners = Map<Point, Group>()
   for (line, row) in rows {
+    invariant every _, known in points { owners.get(known.at) == known.group }
+
     group: Group = if row.group == first_name { :first } else { :second }
     point = CoastalPoint {
       group,
@@ -90,6 +97,7 @@ pub fn Survey.name_of(self, group: Group) -> Str {
 
 // One site for each position that has a point.
 pub fn Survey.sites(self) -> List<Site> {
+  claim plane.are_apart(result)
   claim every site: Site {
     result.has(site) == any point in @points { point.at == site.at and point.group == site.group }
   }

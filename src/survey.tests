@@ -48,3 +48,19 @@ test "a bad cell is refused with its line and column" {
   expect refusal("group,point,x,y\nW,p,0,0\n")
     == "islet: there's no column with this name, on line 2"
 }
+
+test "points are refused just when the groups share a position, and otherwise all are kept" (
+  marks: maps.Marks,
+) {
+  var text = header + "first,A,p,9,9\nsecond,A,q,-9,-9\n", sites = sites_of([(9, 9)], [(-9, -9)])
+  for index, (x, y, group) in marks {
+    text.add("{group.name},B,{index},{x},{y}\n")
+    sites.push(Site { at: point(x, y), group })
+  }
+
+  if sites.any(one => sites.any(other => one.at == other.at and one.group != other.group)) {
+    expect refusal(text).starts_with("both groups have a point at")
+  } else {
+    expect Survey.parse(text).points.map(kept => Site { at: kept.at, group: kept.group }) == sites
+  }
+}
