@@ -20,11 +20,15 @@ pub spec fn Shares.add_up_to(self, area: Rectangle) -> Bool {
 }
 
 // The two shares to the nearest part, if the study area has `parts` equal parts. Only the first is
-// rounded, so that they still add up.
+// rounded, so that they still add up if both end in a half.
 pub fn Shares.in_parts(self, parts: Int, area: Rectangle) -> [Int; 2] {
   claim result[0] + result[1] == parts
+  claim @first.rounds_to(result[0], parts, area.square_meters())
+  claim if @add_up_to(area) { @second.rounds_to(result[1], parts, area.square_meters()) } by {
+    fraction.rest_is_rounded(@first, @second, area.square_meters(), parts, result[0])
+  }
 
-  first = @first.mul(Fraction(parts, area.square_meters())).round()
+  first = @first.round(times: parts, per: area.square_meters())
   [first, parts - first]
 }
 

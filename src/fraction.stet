@@ -2,6 +2,8 @@
 // no fixed width would do.
 import big { Integer }
 
+part proofs/fraction
+
 // Always in lowest terms, so `==` compares values and a Fraction can be a Map's key.
 pub type Fraction { pub readonly numerator: Integer, pub readonly denominator: Integer }
   claim @denominator.value() > 0
@@ -9,6 +11,12 @@ pub type Fraction { pub readonly numerator: Integer, pub readonly denominator: I
 pub spec fn Fraction.is_sum(self, a: Fraction, b: Fraction) -> Bool {
   top = a.numerator.value() * b.denominator.value() + b.numerator.value() * a.denominator.value()
   @numerator.value() * a.denominator.value() * b.denominator.value() == top * @denominator.value()
+}
+
+// Whether `number` is within a half of this fraction times `times / per`.
+pub spec fn Fraction.rounds_to(self, number: Int, times: Int, per: Int) -> Bool {
+  bottom = @denominator.value() * per
+  -bottom <= 2 * (number * bottom - @numerator.value() * times) <= bottom
 }
 
 pub fn Fraction.whole(number: Int) -> Fraction {
@@ -44,19 +52,31 @@ pub fn Fraction.sub(self, other: Fraction) -> Fraction {
 }
 
 pub fn Fraction.mul(self, other: Fraction) -> Fraction {
+  claim result.numerator.value() * (@denominator.value() * other.denominator.value())
+    == @numerator.value() * other.numerator.value() * result.denominator.value()
+
   (top, bottom) = (@numerator.mul(other.numerator), @denominator.mul(other.denominator))
   cancel(top, bottom, gcd(top, bottom))
 }
 
 pub fn Fraction.is_below(self, other: Fraction) -> Bool {
+  claim result
+    == (@numerator.value() * other.denominator.value()
+      < other.numerator.value() * @denominator.value())
+
   @numerator.mul(other.denominator).compare(other.numerator.mul(@denominator)) < 0
 }
 
 pub fn Fraction.is_whole(self) -> Bool { @denominator.to_int() == 1 }
 
-// Returns the nearest whole number, or the even one of two. It has to fit in an Int.
-pub fn Fraction.round(self) -> Int {
-  nearest = @numerator.div_rounded(@denominator, :half_even) else panic("a denominator isn't 0")
+// Returns the whole number nearest to this times `times / per`, or the even one of two. It has to
+// fit in an Int.
+pub fn Fraction.round(self, times: Int = 1, per: Int = 1) -> Int {
+  require per > 0
+  claim @rounds_to(result, times, per)
+
+  (top, bottom) = (@numerator.mul_int(times), @denominator.mul_int(per))
+  nearest = top.div_rounded(bottom, :half_even) else panic("a denominator isn't 0")
   nearest.to_int() else panic("only fractions in Int's range are rounded")
 }
 

@@ -25,3 +25,8 @@ test "a half rounds to the even neighbor" {
   expect [-7, -5, 5, 7].map(halves => Fraction(halves, 2).round()) == [-4, -2, 2, 4]
   expect [-2, -1, 1, 2].map(thirds => Fraction(thirds, 3).round()) == [-1, 0, 0, 1]
 }
+
+test "a fraction is scaled before it's rounded" {
+  expect Fraction(7, 6).round(times: 1000) == 1167
+  expect Fraction(9, 2).round(times: 10_000, per: 16) == 2812
+}

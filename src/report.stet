@@ -82,7 +82,7 @@ fn position_text(place: Position) -> Text {
   "{place}, about ({meters(place.x)}, {meters(place.y)})"
 }
 
-fn meters(exact: Fraction) -> Meters { Meters.units(exact.mul(Fraction.whole(1000)).round()) }
+fn meters(exact: Fraction) -> Meters { Meters.units(exact.round(times: 1000)) }
 
 fn Report.area_section(self, title: Str, shares: Shares) -> Text {
   whole = @area.square_meters()
