@@ -52,8 +52,12 @@ fn in_report_order(take lines: List<Line>) -> List<Line> {
   lines
 }
 
-// The stretches, and which of them leave each place.
-data Network { stretches: List<Stretch>, exits: Map<Position, List<Int>> }
+// The stretches, and which of them leave and reach each place.
+data Network {
+  stretches: List<Stretch>,
+  exits: Map<Position, List<Int>>,
+  arrivals: Map<Position, List<Int>>,
+}
 
 // The lines and the path hold the stretches that are marked as used, and no others.
 spec fn Network.accounts_for(self, is_used: [Bool], lines: [Line], path: [Stretch]) -> Bool {
@@ -71,9 +75,13 @@ fn Network.new(take stretches: List<Stretch>) -> Network {
 
   // Sorting makes the lines the same whatever order the stretches were found in.
   stretches.sort_with(is_before)
-  var exits = Map<Position, List<Int>>()
-  for index, stretch in stretches { exits.get_or_insert(stretch.start, []).push(index) }
-  Network { stretches, exits }
+  var exits = Map<Position, List<Int>>(), arrivals = Map<Position, List<Int>>()
+  for index, stretch in stretches {
+    exits.get_or_insert(stretch.start, []).push(index)
+    arrivals.get_or_insert(stretch.end, []).push(index)
+  }
+
+  Network { stretches, exits, arrivals }
 }
 
 fn trace_all(stretches: [Stretch], keeping_to: Group) -> List<Line> {
@@ -97,12 +105,9 @@ fn trace_all(stretches: [Stretch], keeping_to: Group) -> List<Line> {
 
 // The stretches that come in from outside the study area: more leave their start than reach it.
 fn Network.entrances(self) -> List<Int> {
-  var arrivals = Map<Position, Int>()
-  for stretch in @stretches { arrivals.increment(stretch.end) }
-
   var entrances = List<Int>()
   for place, exits in @exits {
-    if exits.size > (arrivals.get(place) else 0) { entrances.extend(exits) }
+    if exits.size > (@arrivals.get(place)?.size else 0) { entrances.extend(exits) }
   }
 
   entrances
@@ -139,6 +144,7 @@ fn Network.follow(
     }
 
     index = @sharpest_exit(stretch, keeping_to, is_used) else break
+    if @leaves_area(stretch, index, keeping_to) { break }
   }
 
   if not path.is_empty() { lines.push(Line { stretches: path }) }
@@ -165,6 +171,16 @@ fn Network.sharpest_exit(self, arrival: Stretch, toward: Group, is_used: [Bool])
   var exits = (try @exits.get(arrival.end)).filter(index => not is_used[index])
   exits.sort_with((a, b) => is_sharper(arrival, @stretches[a], @stretches[b], toward))
   exits.first()
+}
+
+// Where more stretches reach the study area's edge than go on from it, one line has to end. It's
+// the one that would otherwise take an exit from a sharper turn, which may be part of a loop.
+fn Network.leaves_area(self, arrival: Stretch, exit: Int, toward: Group) -> Bool {
+  rivals = @arrivals[arrival.end]
+  rivals.size > @exits[arrival.end].size
+    and rivals.any(
+      rival => is_sharper(@stretches[exit], @stretches[rival], arrival, toward.other())
+    )
 }
 
 fn is_sharper(arrival: Stretch, a: Stretch, b: Stretch, toward: Group) -> Bool {

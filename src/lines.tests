@@ -1,6 +1,8 @@
+import random
 import ./fraction { Fraction }
-import ./maps { Sketch, rectangle, sites_of }
-import ./plane { Rectangle }
+import ./maps { Lagoon, Sketch, rectangle, sites_of }
+import ./model { Chart }
+import ./plane { Rectangle, Site }
 
 fn lines_between(first: [(Int, Int)], second: [(Int, Int)]) -> List<Line> {
   join(halfway.find_stretches(sites_of(first, second), rectangle(-20, -20, 20, 20)))
@@ -36,6 +38,16 @@ test "a loop that touches other lines stays a loop, whichever group is first" {
   }
 }
 
+test "a line that leaves the area at a loop's corner doesn't break the loop" {
+  first: List<(Int, Int)> = [(2, 2), (4, 0), (6, 0), (6, 2), (6, 4), (4, 4)]
+  second: List<(Int, Int)> = [(4, 2), (2, 0), (0, 0), (0, 2), (0, 4), (2, 4)]
+  lines = join(halfway.find_stretches(sites_of(first, second), rectangle(-1, 1, 7, 5)))
+  expect lines.map(line => (route(line), line.enclosed_group())) == [
+    ("(3, 5) (3, 3) (5, 3) (5, 1) (3, 1)", none),
+    ("(1, 1) (3, 1) (3, 3) (1, 3) (1, 1)", :first),
+  ]
+}
+
 test "a loop that the area's edges cut becomes open lines" {
   stretches = halfway.find_stretches(sites_of([(0, 0)], cross(4)), rectangle(-1, -9, 1, 9))
   expect join(stretches).map(route) == ["(-1, -2) (1, -2)", "(1, 2) (-1, 2)"]
@@ -67,8 +79,71 @@ test "the same holds on a full grid, where lines often cross" (
   groups: [Group; 25],
   edge: maps.Extent,
 ) {
-  sites =
-    List.filled_by(25, i => plane.Site { at: maps.point(i % 5 * 2, i / 5 * 2), group: groups[i] })
+  sites = maps.grid(groups, width: 5)
   area = rectangle(-1, -1, edge, 7)
   check_joining(halfway.find_stretches(sites, area), area)
+}
+
+// The model's bodies of water have their loops, and each loop names the group that it encloses.
+fn check_loops(sites: [Site], area: Rectangle, chart: Chart) {
+  loops = join(halfway.find_stretches(sites, area)).filter(line => line.is_closed())
+  found = loops.map(line => {
+    facing = line.stretches.map(stretch => (stretch.controls.first, stretch.controls.second))
+    (line.enclosed_group(), Set.of(facing))
+  })
+
+  around_first = chart.outlines(:first, sites)
+  for outline in around_first { expect found.has((:first, outline)) }
+  for outline in chart.outlines(:second, sites) {
+    // A stretch that's on loops around both groups goes to the first group's.
+    expect found.has((:second, outline)) != around_first.any(other => other.has_any(outline))
+  }
+
+  for line in loops {
+    sides = line.stretches.map(stretch => (stretch.start, stretch.end))
+    for stretch in line.stretches {
+      expect model.encloses(sides, stretch.controls.first) == (line.enclosed_group() == :first)
+      expect model.encloses(sides, stretch.controls.second) == (line.enclosed_group() == :second)
+    }
+  }
+}
+
+test "each isolated islet gets its loop, with its group inside" (lagoon: Lagoon) {
+  (sites, area) = (lagoon.sites(), lagoon.area())
+  check_loops(sites, area, Chart(sites, area))
+}
+
+// Shares out the same points in many ways, since it's their chart that's slow to make.
+fn check_random_groups(take sites: List<Site>, area: Rectangle) {
+  chart = Chart(sites, area)
+  var rng = random.new(1)
+  for _ in 0..300 {
+    for edit site in sites { site.group = Group.all[rng.below(2)] }
+    check_loops(sites, area, chart)
+    check_joining(halfway.find_stretches(sites, area), area)
+  }
+}
+
+test "each isolated islet gets its loop on a full grid" {
+  check_random_groups(maps.grid([Group.first; 36], width: 6), rectangle(-1, each(-1, 1, 2), 9, 11))
+}
+
+test "each isolated islet gets its loop where twelve points tie, on the area's edge or inside it" {
+  var sites = List<Site>()
+  for scale in 1..=3 {
+    for (x, y) in [(5 * scale, 0), (4 * scale, 3 * scale), (3 * scale, 4 * scale)] {
+      sites.append(sites_of([(x, y), (-y, x), (-x, -y), (y, -x)], []))
+    }
+  }
+
+  check_random_groups(sites, rectangle(each(-20, 0), each(-20, 0), 20, 20))
+}
+
+test "each isolated islet gets its loop, in every way to share out a small grid" {
+  area = each(rectangle(-1, -1, 7, 5), rectangle(-1, 1, 7, 5), rectangle(1, 1, 5, 3))
+  chart = Chart(maps.grid([Group.first; 12], width: 4), area)
+  for choice in 0..1 << 12 {
+    groups = List.filled_by(12, i => Group.all[(choice >> i) % 2])
+    check_loops(maps.grid(groups, width: 4), area, chart)
+  }
 }

@@ -1,4 +1,5 @@
 // Small maps for the tests of the other modules.
+import random
 import ./plane { Group, Point, Rectangle, Site, max_coordinate }
 
 pub fn point(x: Int, y: Int) -> Point { Point { x, y } }
@@ -44,4 +45,35 @@ pub fn Sketch.sites(self) -> List<Site> {
 pub fn Sketch.area(self) -> Rectangle {
   (west, south) = (@corner.0 * @zoom.meters, @corner.1 * @zoom.meters)
   rectangle(west, south, west + @size.0 * @zoom.meters, south + @size.1 * @zoom.meters)
+}
+
+// A generated map in which one group has points all around the middle, so that most have loops.
+pub data Lagoon { seed: u64, outer: Group, zoom: Zoom, is_cropped: Bool }
+
+pub fn Lagoon.sites(self) -> List<Site> {
+  var rng = random.new(@seed), marks = List<(Cell, Cell, Group)>()
+  for (x, y) in [(4, 0), (4, 4), (0, 4), (-4, 4), (-4, 0), (-4, -4), (0, -4), (4, -4)] {
+    marks.push((x, y, @outer))
+  }
+
+  for index in 0..1 + rng.below(10) {
+    group = if index % 2 == 0 { @outer.other() } else { @outer }
+    marks.push((rng.below(7) - 3, rng.below(7) - 3, group))
+  }
+
+  rng.shuffle(edit marks)
+  Sketch { marks, corner: (0, 0), size: (1, 1), zoom: @zoom }.sites()
+}
+
+pub fn Lagoon.area(self) -> Rectangle {
+  (west, south) = if @is_cropped { (-2, -3) } else { (-6, -7) }
+  rectangle(west * @zoom.meters, south * @zoom.meters, 8 * @zoom.meters, 9 * @zoom.meters)
+}
+
+// Points two meters apart, in rows of `width` from the origin.
+pub fn grid(groups: [Group], width: Int) -> List<Site> {
+  List.filled_by(groups.size, i => Site {
+    at: point(i % width * 2, i / width * 2),
+    group: groups[i],
+  })
 }

@@ -75,3 +75,78 @@ pub fn area_of(group: Group, sites: [Site], area: Rectangle) -> Fraction {
 
   twice.mul(Fraction(1, 2))
 }
+
+// Whose waters share an edge with each point's, and whose reach outside the study area. This
+// doesn't depend on the points' groups.
+pub data Chart { neighbors: Map<Point, List<Point>>, reaching_out: List<Point> }
+
+pub fn Chart.new(sites: [Site], area: Rectangle) -> Chart {
+  wider = Rectangle {
+    west: area.west - 1,
+    south: area.south - 1,
+    east: area.east + 1,
+    north: area.north + 1,
+  }
+
+  var chart = Chart { neighbors: Map(), reaching_out: [] }
+  for own in sites {
+    (sides, inner_sides) = (waters(own.at, sites, wider), waters(own.at, [], area))
+    chart.neighbors[own.at] = sites
+      .map(other => other.at)
+      .filter(other => edge(at_least_as_near(own.at, other), sides) is not none)
+
+    corners = sides.filter_map(side => edge(side, sides)).map(ends => ends.0)
+    if corners.is_empty() or corners.any(place => inner_sides.any(side => not side.has(place))) {
+      chart.reaching_out.push(own.at)
+    }
+  }
+
+  chart
+}
+
+// The outer boundary of each connected body of a group's waters that's wholly in the study area.
+// It's given as the first and second points that face each other across it.
+pub fn Chart.outlines(self, group: Group, sites: [Site]) -> List<Set<(Point, Point)>> {
+  own = sites.filter(site => site.group == group).map(site => site.at)
+  var outlines = List<Set<(Point, Point)>>()
+  for start in own.filter(at => not @reaching_out.has(at)) {
+    body = @flood([start], at => own.has(at))
+    if body.any(at => @reaching_out.has(at)) { continue }
+
+    outside = @flood(@reaching_out, at => not body.has(at))
+    var outline = Set<(Point, Point)>()
+    for inner in body {
+      for outer in @neighbors[inner].filter(at => outside.has(at)) {
+        outline.add(if group is :first { (inner, outer) } else { (outer, inner) })
+      }
+    }
+
+    outlines.push_unique(outline)
+  }
+
+  outlines
+}
+
+fn Chart.flood(self, from: [Point], may_enter: fn(Point) -> Bool) -> Set<Point> {
+  var reached = Set<Point>(), waiting = copy from
+  while waiting.pop() is some(at) {
+    if reached.has(at) or not may_enter(at) { continue }
+    reached.add(at)
+    waiting.extend(@neighbors[at])
+  }
+
+  reached
+}
+
+// Whether a polygon's sides cross the ray that goes east from a point an odd number of times.
+pub fn encloses(sides: [(Position, Position)], point: Point) -> Bool {
+  (x, y) = (Fraction.whole(point.x), Fraction.whole(point.y))
+  crossings = sides.count(((a, b)) => {
+    (low, high) = if a.y.is_below(b.y) { (a, b) } else { (b, a) }
+    not y.is_below(low.y)
+      and y.is_below(high.y)
+      and x.sub(low.x).mul(high.y.sub(low.y)).is_below(y.sub(low.y).mul(high.x.sub(low.x)))
+  })
+
+  crossings % 2 == 1
+}
