@@ -2,7 +2,7 @@
 import ./areas { Shares }
 import ./bisector { Pair }
 import ./fraction { Fraction }
-import ./halfway
+import ./halfway { Stretch }
 import ./lines { Line }
 import ./plane { Point, Rectangle }
 import ./survey { Islet, Survey }
@@ -23,6 +23,13 @@ pub fn divide(coasts: Survey, area: Rectangle) -> Division {
       any line in result.lines {
         any stretch in line.stretches { stretch.controls == pair }
       }
+    }
+  }
+
+  // No stretch is listed twice, and no pair of points has two.
+  claim every one: Stretch, other: Stretch {
+    if lines.times_listed(one, result.lines) > 0 and other.controls == one.controls {
+      lines.times_listed(other, result.lines) == Int(other == one)
     }
   }
 

@@ -46,14 +46,19 @@ pub spec fn needs_stretch(pair: Pair, sites: [Site], area: Rectangle) -> Bool {
 pub fn find_stretches(sites: [Site], area: Rectangle, few_sites: Int = 12) -> List<Stretch> {
   proved require plane.are_apart(sites)
   claim every stretch in result { stretch.is_exact(sites, area) }
+  claim result.all_distinct(stretch => stretch.controls)
   claim every pair: Pair {
     if needs_stretch(pair, sites, area) {
       any stretch in result { stretch.controls == pair }
     }
   }
 
+  spans = find_spans(sites, area, few_sites)
   var stretches = List<Stretch>()
-  for pair, span in find_spans(sites, area, few_sites) {
+  for pair, span in spans {
+    invariant stretches.all_distinct(stretch => stretch.controls)
+    invariant every stretch in stretches { not _rest.has(stretch.controls) }
+
     stretch = Stretch {
       controls: pair,
       start: pair.position(span.low),

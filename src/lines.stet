@@ -2,6 +2,8 @@
 import ./halfway { Stretch }
 import ./plane { Group, Position }
 
+part proofs/lines
+
 // Each stretch starts where the one before it ends. A line passes through no place twice, except
 // that a loop ends where it starts, at its westernmost turning point.
 pub type Line { pub readonly stretches: List<Stretch> }
@@ -20,31 +22,40 @@ pub fn Line.enclosed_group(self) -> Group? {
   if turn(@stretches[@stretches.size - 1], @stretches[0], :first) > 0 { :first } else { :second }
 }
 
-pub spec fn is_on_a_line(stretch: Stretch, lines: [Line]) -> Bool {
-  any line in lines { line.stretches.has(stretch) }
+pub spec fn times_listed(stretch: Stretch, lines: [Line]) -> Int {
+  claim result >= 0
+  claim (result > 0) == any line in lines { line.stretches.has(stretch) }
+
+  lines.sum(line => line.stretches.count_of(stretch))
 }
 
 // Returns the open lines and then the loops, each from west to east.
 pub fn join(stretches: [Stretch]) -> List<Line> {
-  claim every stretch: Stretch { is_on_a_line(stretch, result) == stretches.has(stretch) }
+  claim every stretch: Stretch { times_listed(stretch, result) == stretches.count_of(stretch) }
 
   // Where lines cross, the way to go on is a choice. Keeping to one group's waters closes the loops
   // around that group's islets, so each group gets a turn.
   first_try = trace_all(stretches, :first)
   loops = first_try.filter(line => line.is_closed())
   unclosed = stretches_of(first_try.filter(line => not line.is_closed()))
+  prove every stretch: Stretch {
+    times_listed(stretch, loops) + unclosed.count_of(stretch) == stretches.count_of(stretch)
+  } by {
+    lines_are_closed_or_not(stretch, first_try)
+  }
+
   in_report_order(loops + trace_all(unclosed, :second))
 }
 
 fn stretches_of(lines: [Line]) -> List<Stretch> {
-  claim every stretch: Stretch { result.has(stretch) == is_on_a_line(stretch, lines) }
+  claim every stretch: Stretch { result.count_of(stretch) == times_listed(stretch, lines) }
 
   lines.flat_map(line => line.stretches)
 }
 
 fn in_report_order(take lines: List<Line>) -> List<Line> {
   claim every stretch: Stretch {
-    is_on_a_line(stretch, result) == is_on_a_line(stretch, old lines)
+    times_listed(stretch, result) == times_listed(stretch, old lines)
   }
 
   lines.sort_with((a, b) => is_before(a.stretches[0], b.stretches[0]))
@@ -57,17 +68,6 @@ data Network {
   stretches: List<Stretch>,
   exits: Map<Position, List<Int>>,
   arrivals: Map<Position, List<Int>>,
-}
-
-// The lines and the path hold the stretches that are marked as used, and no others.
-spec fn Network.accounts_for(self, is_used: [Bool], lines: [Line], path: [Stretch]) -> Bool {
-  is_used.size == @stretches.size
-    and (every index, stretch in @stretches {
-      if is_used[index] { is_on_a_line(stretch, lines) or path.has(stretch) }
-    })
-    and every stretch: Stretch {
-      if is_on_a_line(stretch, lines) or path.has(stretch) { @stretches.has(stretch) }
-    }
 }
 
 fn Network.new(take stretches: List<Stretch>) -> Network {
@@ -85,10 +85,11 @@ fn Network.new(take stretches: List<Stretch>) -> Network {
 }
 
 fn trace_all(stretches: [Stretch], keeping_to: Group) -> List<Line> {
-  claim every stretch: Stretch { is_on_a_line(stretch, result) == stretches.has(stretch) }
+  claim every stretch: Stretch { times_listed(stretch, result) == stretches.count_of(stretch) }
 
   network = Network(stretches)
   var lines = List<Line>(), is_used = List.filled(network.stretches.size, false)
+  proof all_or_none_unused(network.stretches, is_used)
 
   // Open lines go first, so that none is entered in its middle. All that's left then is loops.
   for index in network.entrances() { network.follow(index, keeping_to, edit is_used, edit lines) }
@@ -100,6 +101,7 @@ fn trace_all(stretches: [Stretch], keeping_to: Group) -> List<Line> {
     network.follow(index, keeping_to, edit is_used, edit lines)
   }
 
+  proof all_or_none_unused(network.stretches, is_used)
   lines
 }
 
@@ -134,6 +136,7 @@ fn Network.follow(
     invariant index == first or is_used[first]
 
     stretch = @stretches[index]
+    proof using_removes_one(@stretches, is_used, index)
     is_used[index] = true
     path.push(stretch)
     passed.add(stretch.start)
@@ -153,7 +156,7 @@ fn Network.follow(
 // Removes the end of the path, from where it left `place`.
 fn cut_loop(edit path: List<Stretch>, place: Position) -> Line {
   claim every stretch: Stretch {
-    (old path).has(stretch) == (path.has(stretch) or result.stretches.has(stretch))
+    (old path).count_of(stretch) == path.count_of(stretch) + result.stretches.count_of(stretch)
   }
 
   from = path.find_last_where(stretch => stretch.start == place) else panic("the path passed here")
