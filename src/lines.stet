@@ -29,9 +29,22 @@ pub spec fn times_listed(stretch: Stretch, lines: [Line]) -> Int {
   lines.sum(line => line.stretches.count_of(stretch))
 }
 
+// How many more stretches leave a place than reach it.
+pub spec fn surplus(place: Position, stretches: [Stretch]) -> Int {
+  opaque
+  stretches.count(stretch => stretch.start == place)
+    - stretches.count(stretch => stretch.end == place)
+}
+
+// A line is only left open between two loose ends, where the stretches don't pair off.
+pub spec fn Line.closes_unless_loose(self, stretches: [Stretch]) -> Bool {
+  @is_closed() or (surplus(@start(), stretches) != 0 and surplus(@end(), stretches) != 0)
+}
+
 // Returns the open lines and then the loops, each from west to east.
 pub fn join(stretches: [Stretch]) -> List<Line> {
   claim every stretch: Stretch { times_listed(stretch, result) == stretches.count_of(stretch) }
+  claim every line in result { line.closes_unless_loose(stretches) }
 
   // Where lines cross, the way to go on is a choice. Keeping to one group's waters closes the loops
   // around that group's islets, so each group gets a turn.
@@ -44,6 +57,7 @@ pub fn join(stretches: [Stretch]) -> List<Line> {
     lines_are_closed_or_not(stretch, first_try)
   }
 
+  proof loops_leave_loose_ends_alone(loops, unclosed, stretches)
   in_report_order(loops + trace_all(unclosed, :second))
 }
 
@@ -58,17 +72,23 @@ fn in_report_order(take lines: List<Line>) -> List<Line> {
     times_listed(stretch, result) == times_listed(stretch, old lines)
   }
 
+  claim every line in result { (old lines).has(line) }
+
   lines.sort_with((a, b) => is_before(a.stretches[0], b.stretches[0]))
   lines.sort_by(line => line.is_closed())
   lines
 }
 
 // The stretches, and which of them leave and reach each place.
-data Network {
+type Network {
   stretches: List<Stretch>,
   exits: Map<Position, List<Int>>,
   arrivals: Map<Position, List<Int>>,
 }
+  claim every place: Position { (@exits.get(place) else []) == leaving(place, @stretches) }
+  claim every place: Position {
+    (@arrivals.get(place) else []) == reaching(place, @stretches)
+  }
 
 fn Network.new(take stretches: List<Stretch>) -> Network {
   claim is_permutation(result.stretches, old stretches)
@@ -77,6 +97,14 @@ fn Network.new(take stretches: List<Stretch>) -> Network {
   stretches.sort_with(is_before)
   var exits = Map<Position, List<Int>>(), arrivals = Map<Position, List<Int>>()
   for index, stretch in stretches {
+    invariant every place: Position {
+      (exits.get(place) else []) == leaving(place, stretches[..index])
+    }
+
+    invariant every place: Position {
+      (arrivals.get(place) else []) == reaching(place, stretches[..index])
+    }
+
     exits.get_or_insert(stretch.start, []).push(index)
     arrivals.get_or_insert(stretch.end, []).push(index)
   }
@@ -86,30 +114,61 @@ fn Network.new(take stretches: List<Stretch>) -> Network {
 
 fn trace_all(stretches: [Stretch], keeping_to: Group) -> List<Line> {
   claim every stretch: Stretch { times_listed(stretch, result) == stretches.count_of(stretch) }
+  claim every line in result { line.closes_unless_loose(stretches) }
 
   network = Network(stretches)
   var lines = List<Line>(), is_used = List.filled(network.stretches.size, false)
   proof all_or_none_unused(network.stretches, is_used)
 
   // Open lines go first, so that none is entered in its middle. All that's left then is loops.
-  for index in network.entrances() { network.follow(index, keeping_to, edit is_used, edit lines) }
+  entrances = network.entrances()
+  for count, index in entrances {
+    invariant network.accounts_for(is_used, lines, [])
+    invariant network.has_no_new_loose_end(is_used, lines)
+    invariant every done in entrances[..count] { is_used[done] }
+    invariant every place: Position {
+      if surplus(place, network.stretches) <= 0 { network.unused_surplus(place, is_used) <= 0 }
+    }
 
+    network.follow(index, keeping_to, edit is_used, edit lines)
+  }
+
+  proof only_loops_are_left(network, is_used)
   for index in 0..is_used.size {
     invariant network.accounts_for(is_used, lines, [])
+    invariant network.has_no_new_loose_end(is_used, lines)
+    invariant network.has_only_loops_left(is_used)
     invariant every done in 0..index { is_used[done] }
 
     network.follow(index, keeping_to, edit is_used, edit lines)
   }
 
   proof all_or_none_unused(network.stretches, is_used)
+  proof order_leaves_loose_ends_alone(network.stretches, stretches)
   lines
 }
 
 // The stretches that come in from outside the study area: more leave their start than reach it.
 fn Network.entrances(self) -> List<Int> {
+  claim every index in result { @is_entrance(index) }
+  claim every index in 0..@stretches.size {
+    if @is_entrance(index) { result.has(index) }
+  }
+
   var entrances = List<Int>()
+  prove every index, stretch in @stretches {
+    leaving(stretch.start, @stretches).has(index) and @exits.has(stretch.start)
+  }
+
   for place, exits in @exits {
-    if exits.size > (@arrivals.get(place)?.size else 0) { entrances.extend(exits) }
+    invariant every index in entrances { @is_entrance(index) }
+    invariant every index, stretch in @stretches {
+      if @is_entrance(index) { entrances.has(index) or _rest.has(stretch.start) }
+    }
+
+    prove exits == leaving(place, @stretches)
+    prove surplus(place, @stretches) == exits.size - (@arrivals.get(place) else []).size
+    if exits.size > (@arrivals.get(place) else []).size { entrances.extend(exits) }
   }
 
   entrances
@@ -125,13 +184,28 @@ fn Network.follow(
   edit lines: List<Line>,
 ) {
   proved require @accounts_for(is_used, lines, [])
+  proved require @has_no_new_loose_end(is_used, lines)
+  proved require @is_entrance(first) or @has_only_loops_left(is_used)
   claim @accounts_for(is_used, lines, [])
+  claim @has_no_new_loose_end(is_used, lines)
+  claim if @has_only_loops_left(old is_used) { @has_only_loops_left(is_used) }
+  claim every place: Position {
+    if @unused_surplus(place, old is_used) <= 0 { @unused_surplus(place, is_used) <= 0 }
+  }
+
   claim every index in 0..is_used.size {
     if index == first or (old is_used)[index] { is_used[index] }
   }
 
+  if is_used[first] { return }
+
   var path = List<Stretch>(), passed = Set<Position>(), index = first
-  while not is_used[index] {
+  spec origin = @stretches[first].start
+  loop {
+    invariant is_used.get(index) == false and is_used.size == @stretches.size
+    invariant leads(path, origin, @stretches[index].start)
+    invariant @has_walked(old is_used, is_used, origin, @stretches[index].start)
+    invariant every line in lines { line.closes_unless_loose(@stretches) }
     invariant @accounts_for(is_used, lines, path)
     invariant index == first or is_used[first]
 
@@ -147,7 +221,6 @@ fn Network.follow(
     }
 
     index = @sharpest_exit(stretch, keeping_to, is_used) else break
-    if @leaves_area(stretch, index, keeping_to) { break }
   }
 
   if not path.is_empty() { lines.push(Line { stretches: path }) }
@@ -155,6 +228,8 @@ fn Network.follow(
 
 // Removes the end of the path, from where it left `place`.
 fn cut_loop(edit path: List<Stretch>, place: Position) -> Line {
+  proved require not path.is_empty(), leads(path, path[0].start, place)
+  claim result.is_closed() and leads(path, (old path)[0].start, place)
   claim every stretch: Stretch {
     (old path).count_of(stretch) == path.count_of(stretch) + result.stretches.count_of(stretch)
   }
@@ -171,19 +246,28 @@ fn cut_loop(edit path: List<Stretch>, place: Position) -> Line {
 
 // Of the unused stretches that go on from `arrival`, the one that turns most toward a group's side.
 fn Network.sharpest_exit(self, arrival: Stretch, toward: Group, is_used: [Bool]) -> Int? {
-  var exits = (try @exits.get(arrival.end)).filter(index => not is_used[index])
-  exits.sort_with((a, b) => is_sharper(arrival, @stretches[a], @stretches[b], toward))
-  exits.first()
-}
+  proved require is_used.size == @stretches.size
+  claim match result {
+    some(exit) => is_used.get(exit) == false and @stretches[exit].start == arrival.end
+    none => @unused_surplus(arrival.end, is_used) <= 0
+  }
 
-// Where more stretches reach the study area's edge than go on from it, one line has to end. It's
-// the one that would otherwise take an exit from a sharper turn, which may be part of a loop.
-fn Network.leaves_area(self, arrival: Stretch, exit: Int, toward: Group) -> Bool {
-  rivals = @arrivals[arrival.end]
-  rivals.size > @exits[arrival.end].size
+  var exits = (@exits.get(arrival.end) else []).filter(index => not is_used[index])
+  rivals = (@arrivals.get(arrival.end) else []).filter(index => not is_used[index])
+  prove @unused_surplus(arrival.end, is_used) == exits.size - rivals.size by {
+    unused_by_index(@stretches, is_used, arrival.end)
+  }
+
+  exits.sort_with((a, b) => is_sharper(arrival, @stretches[a], @stretches[b], toward))
+  exit = try exits.first()
+
+  // Where more stretches reach the study area's edge than go on from it, one line has to end. It's
+  // the one that would otherwise take an exit from a sharper turn, which may be part of a loop.
+  gives_way = rivals.size >= exits.size
     and rivals.any(
       rival => is_sharper(@stretches[exit], @stretches[rival], arrival, toward.other())
     )
+  if gives_way { none } else { exit }
 }
 
 fn is_sharper(arrival: Stretch, a: Stretch, b: Stretch, toward: Group) -> Bool {
