@@ -8,7 +8,12 @@ import ./plane { Point, Rectangle }
 import ./survey { Islet, Survey }
 
 // `labels` names the coastal points that the division was drawn from.
-pub data Division { lines: List<Line>, shares: Shares, labels: Map<Point, List<Text>> }
+pub data Division {
+  area: Rectangle,
+  lines: List<Line>,
+  shares: Shares,
+  labels: Map<Point, List<Text>>,
+} where every line in lines { line.is_closed() or line.crosses(area) }
 
 pub fn divide(coasts: Survey, area: Rectangle) -> Division {
   claim result.shares.add_up_to(area)
@@ -33,9 +38,21 @@ pub fn divide(coasts: Survey, area: Rectangle) -> Division {
     }
   }
 
+  // A part of the line that has no loose end is reported as closed loops.
+  claim every line in result.lines {
+    line.closes_unless_loose(result.lines.flat_map(each => each.stretches))
+  }
+
   sites = coasts.sites()
-  traced = lines.join(halfway.find_stretches(sites, area))
-  Division { lines: traced, shares: areas.measure(traced, sites, area), labels: coasts.labels() }
+  stretches = halfway.find_stretches(sites, area)
+  traced = lines.join(stretches)
+  proof lines.joining_leaves_loose_ends_alone(traced, stretches)
+  Division {
+    area,
+    lines: traced,
+    shares: areas.measure(traced, sites, area),
+    labels: coasts.labels(),
+  }
 }
 
 // What becomes of the division if an islet is ignored. `moved` is the area that changes sides.

@@ -1,6 +1,6 @@
 // Joins stretches end to end, into open lines and closed loops.
 import ./halfway { Stretch }
-import ./plane { Group, Position }
+import ./plane { Group, Position, Rectangle }
 
 part proofs/lines
 
@@ -13,6 +13,10 @@ pub type Line { pub readonly stretches: List<Stretch> }
 pub fn Line.start(self) -> Position { @stretches[0].start }
 pub fn Line.end(self) -> Position { @stretches[@stretches.size - 1].end }
 pub fn Line.is_closed(self) -> Bool { @start() == @end() }
+
+pub fn Line.crosses(self, area: Rectangle) -> Bool {
+  area.has_on_edge(@start()) and area.has_on_edge(@end())
+}
 
 // The group whose waters are just inside a loop, or none for an open line.
 pub fn Line.enclosed_group(self) -> Group? {

@@ -37,6 +37,12 @@ pub fn Rectangle.width(self) -> Int { @east - @west }
 pub fn Rectangle.height(self) -> Int { @north - @south }
 pub fn Rectangle.square_meters(self) -> Int { @width() * @height() }
 
+// Whether a place in the rectangle is on its edge.
+pub fn Rectangle.has_on_edge(self, place: Position) -> Bool {
+  [@west, @east].any(x => place.x == Fraction.whole(x))
+    or [@south, @north].any(y => place.y == Fraction.whole(y))
+}
+
 // Rounded to the south and west.
 pub fn Rectangle.center(self) -> Point {
   Point { x: @west + @width() / 2, y: @south + @height() / 2 }

@@ -212,3 +212,22 @@ proof fn only_loops_are_left(network: Network, is_used: [Bool]) {
     starts_match_ends(rest, rest, place)
   }
 }
+
+proof fn listing_keeps_count(stretch: Stretch, lines: [Line]) {
+  claim lines.flat_map(line => line.stretches).count_of(stretch) == times_listed(stretch, lines)
+
+  if not lines.is_empty() { listing_keeps_count(stretch, lines[..lines.size - 1]) }
+}
+
+pub proof fn joining_leaves_loose_ends_alone(lines: [Line], stretches: [Stretch]) {
+  require every stretch: Stretch { times_listed(stretch, lines) == stretches.count_of(stretch) }
+
+  spec listed = lines.flat_map(line => line.stretches)
+  claim every place: Position { surplus(place, listed) == surplus(place, stretches) }
+
+  prove every stretch: Stretch { times_listed(stretch, lines) == listed.count_of(stretch) } by {
+    listing_keeps_count(stretch, lines)
+  }
+
+  order_leaves_loose_ends_alone(listed, stretches)
+}
