@@ -32,51 +32,58 @@ pub fn Shares.in_parts(self, parts: Int, area: Rectangle) -> [Int; 2] {
   [first, parts - first]
 }
 
-// `traced` has to be the whole halfway line of these sites in this area.
+// `traced` has to be the whole halfway line of these sites in this area. Each group's area is
+// worked out from its own corner and edge, and the two have to fill the study area.
 pub fn measure(traced: [Line], sites: [Site], area: Rectangle) -> Shares {
   claim result.add_up_to(area)
 
-  whole = Fraction.whole(area.square_meters())
+  var first = starting_area(:first, sites, area)
+  var both = first.add(starting_area(:second, sites, area))
 
   // Taken in the order of the line, much of each term's denominator cancels with the next one's.
-  var first = if southeast_owner(sites, area) is :first { whole } else { Fraction.whole(0) }
+  // In `both` all of it does, so that's far quicker to keep than the second group's own sum.
   for line in traced {
-    for stretch in line.stretches { first = first.add(correction(stretch, area)) }
+    for stretch in line.stretches {
+      term = correction(:first, stretch, area)
+      first = first.add(term)
+      both = both.add(term.add(correction(:second, stretch, area)))
+    }
   }
 
-  Shares { first, second: whole.sub(first) }
+  if not both.is_exactly(area.square_meters()) { panic("the groups' waters fill the study area") }
+  Shares { first, second: Fraction.whole(area.square_meters()).sub(first) }
 }
 
-// The group that has the east edge's southern end. On a tie, that's the one that's nearer just
-// north of the corner, and then just west of there.
-fn southeast_owner(sites: [Site], area: Rectangle) -> Group {
-  corner = Point { x: area.east, y: area.south }
-  nearest = sites.min_by(site => (site.at.squared_distance(corner), -site.at.y, site.at.x))
+// All of the area if the group has the southern end of its east edge, and otherwise none. A tie
+// goes to the point that's nearer just north of that corner, and then just west of there.
+fn starting_area(group: Group, sites: [Site], area: Rectangle) -> Fraction {
+  view = area.seen_by(group)
+  nearest = sites.min_by(site => rank_at_corner(site.at.seen_by(group), view))
     else panic("a survey always has a point")
-  nearest.group
+  Fraction.whole(if nearest.group == group { area.square_meters() } else { 0 })
 }
 
-// By Green's theorem, the first group's area is the integral of (x - west) dy around its waters.
-// Of the study area's edges only the east one adds to that, and `measure` starts as if it had one
-// owner. This is a stretch's own part of the integral, plus the change of owner that it makes
-// there.
-fn correction(stretch: Stretch, area: Rectangle) -> Fraction {
-  (start, end) = (stretch.start, stretch.end)
-  if is_on_east_edge(start, area) and is_on_east_edge(end, area) { return Fraction.whole(0) }
+fn rank_at_corner(point: Point, view: Rectangle) -> (Int, Int, Int) {
+  (point.squared_distance(Point { x: view.east, y: view.south }), -point.y, point.x)
+}
 
-  mean_x = start.x.add(end.x).mul(Fraction(1, 2)).sub(Fraction.whole(area.west))
-  mean_x.mul(end.y.sub(start.y)).add(handed_over(end, area)).sub(handed_over(start, area))
+// By Green's theorem, a group's area is the integral of (x - west) dy around its waters. Of the
+// study area's edges only the east one adds to that, and `measure` starts as if it had one owner.
+// This is a stretch's own part of the integral, plus the change of owner that it makes there.
+fn correction(group: Group, stretch: Stretch, area: Rectangle) -> Fraction {
+  (start, end, view) =
+    (stretch.start.seen_by(group), stretch.end.seen_by(group), area.seen_by(group))
+  if start.x.is_exactly(view.east) and end.x.is_exactly(view.east) { return Fraction.whole(0) }
+
+  mean_x = start.x.add(end.x).mul(Fraction(1, 2)).sub(Fraction.whole(view.west))
+  mean_x.mul(end.y.sub(start.y)).add(handed_over(end, view)).sub(handed_over(start, view))
 }
 
 // Where the line meets the east edge, the edge's part of the integral from there northward.
-fn handed_over(place: Position, area: Rectangle) -> Fraction {
-  if is_on_east_edge(place, area) and place.y != Fraction.whole(area.south) {
-    Fraction.whole(area.north).sub(place.y).mul(Fraction.whole(area.width()))
+fn handed_over(place: Position, view: Rectangle) -> Fraction {
+  if place.x.is_exactly(view.east) and not place.y.is_exactly(view.south) {
+    Fraction.whole(view.north).sub(place.y).mul(Fraction.whole(view.width()))
   } else {
     Fraction.whole(0)
   }
-}
-
-fn is_on_east_edge(place: Position, area: Rectangle) -> Bool {
-  place.x == Fraction.whole(area.east)
 }

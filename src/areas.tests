@@ -1,4 +1,6 @@
-import ./maps { Sketch, rectangle, sites_of }
+import sim
+import tasks
+import ./maps { Lagoon, Sketch, rectangle, sites_of }
 import ./model
 
 fn shares_of(sites: [Site], area: Rectangle) -> Shares {
@@ -35,9 +37,27 @@ test "each group's area matches the model's" (sketch: Sketch) {
   if not sketch.marks.is_empty() { check_against_model(sketch.sites(), sketch.area()) }
 }
 
-test "every way for tied points to surround a place on the east edge" {
+test "each group's area matches the model's where there are loops" (lagoon: Lagoon) {
+  check_against_model(lagoon.sites(), lagoon.area())
+}
+
+test "a line that doesn't share out the area between the sites stops the run" {
+  (left, right, square) = ([(2, 5)], [(8, 5)], rectangle(0, 0, 10, 10))
+  right_line = lines.join(halfway.find_stretches(sites_of(left, right), square))
+  backward = lines.join(halfway.find_stretches(sites_of(right, left), square))
+  short = lines.join(halfway.find_stretches(sites_of(left, right), rectangle(0, 1, 10, 10)))
+  wrong_line = each(List<Line>(), right_line + right_line, backward, short)
+
+  sim.allow_panics(1)
+  expect tasks.isolated(
+    () => measure(wrong_line, sites_of(left, right), square)
+  ) fails tasks.StopReport { .. }
+}
+
+test "every way for tied points to surround a place on the east or north edge" {
   ring = [(2, 1), (1, 2), (-1, 2), (-2, 1), (-1, -2), (2, -1)]
-  south = each(0, -2, -4)
+  from = each(0, -2, -4)
+  area = each(rectangle(-3, from, 0, from + 4), rectangle(from, -3, from + 4, 0))
   for choice in 1..3.pow(ring.size) {
     var sites = List<Site>()
     for index, (x, y) in ring {
@@ -45,6 +65,6 @@ test "every way for tied points to surround a place on the east edge" {
       sites.push(Site { at: maps.point(x, y), group })
     }
 
-    check_against_model(sites, rectangle(-3, south, 0, south + 4))
+    check_against_model(sites, area)
   }
 }

@@ -67,6 +67,12 @@ pub fn Fraction.is_below(self, other: Fraction) -> Bool {
   @numerator.mul(other.denominator).compare(other.numerator.mul(@denominator)) < 0
 }
 
+pub fn Fraction.is_exactly(self, number: Int) -> Bool {
+  claim result == (@numerator.value() == number * @denominator.value())
+
+  @numerator.compare(@denominator.mul_int(number)) == 0
+}
+
 pub fn Fraction.is_whole(self) -> Bool { @denominator.to_int() == 1 }
 
 // Returns the whole number nearest to this times `times / per`, or the even one of two. It has to

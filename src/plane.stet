@@ -39,8 +39,7 @@ pub fn Rectangle.square_meters(self) -> Int { @width() * @height() }
 
 // Whether a place in the rectangle is on its edge.
 pub fn Rectangle.has_on_edge(self, place: Position) -> Bool {
-  [@west, @east].any(x => place.x == Fraction.whole(x))
-    or [@south, @north].any(y => place.y == Fraction.whole(y))
+  [@west, @east].any(x => place.x.is_exactly(x)) or [@south, @north].any(y => place.y.is_exactly(y))
 }
 
 // Rounded to the south and west.
@@ -53,6 +52,21 @@ pub type Group = first | second
 
 pub fn Group.other(self) -> Group {
   if self is :first { :second } else { :first }
+}
+
+// Each group's area is measured on its own view of the map. The second group's has x and y swapped,
+// which puts its waters on the line's left too, and makes the north edge its east one.
+pub fn Point.seen_by(self, group: Group) -> Point {
+  if group is :first { self } else { Point { x: @y, y: @x } }
+}
+
+pub fn Position.seen_by(self, group: Group) -> Position {
+  if group is :first { self } else { Position { x: @y, y: @x } }
+}
+
+pub fn Rectangle.seen_by(self, group: Group) -> Rectangle {
+  if group is :first { return self }
+  Rectangle { west: @south, south: @west, east: @north, north: @east }
 }
 
 // A coastal point, with only what the geometry needs of it.
