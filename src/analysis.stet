@@ -4,8 +4,9 @@ import ./bisector { Pair }
 import ./fraction { Fraction }
 import ./halfway { Stretch }
 import ./lines { Line }
-import ./plane { Point, Rectangle }
+import ./plane { Group, Point, Rectangle }
 import ./survey { Islet, Survey }
+import ./waters
 
 // `labels` names the coastal points that the division was drawn from.
 pub data Division {
@@ -17,6 +18,9 @@ pub data Division {
 
 pub fn divide(coasts: Survey, area: Rectangle) -> Division {
   claim result.shares.add_up_to(area)
+  claim every group: Group {
+    result.shares.of(group).equals(waters.area_of(group, result.lines, coasts.sites(), area))
+  }
 
   // All that's on a line is halfway, and all that's halfway is on a line.
   claim every line in result.lines {

@@ -3,6 +3,8 @@ import ./fraction { Fraction }
 import ./halfway { Stretch }
 import ./lines { Line }
 import ./plane { Group, Point, Position, Rectangle, Site }
+import ./ratio { Ratio }
+import ./waters
 
 // Square meters for each group.
 pub data Shares { first: Fraction, second: Fraction }
@@ -35,15 +37,35 @@ pub fn Shares.in_parts(self, parts: Int, area: Rectangle) -> [Int; 2] {
 // `traced` has to be the whole halfway line of these sites in this area. Each group's area is
 // worked out from its own corner and edge, and the two have to fill the study area.
 pub fn measure(traced: [Line], sites: [Site], area: Rectangle) -> Shares {
+  proved require plane.are_apart(sites)
   claim result.add_up_to(area)
+  claim every group: Group {
+    result.of(group).equals(waters.area_of(group, traced, sites, area))
+  }
 
   var first = starting_area(:first, sites, area)
   var both = first.add(starting_area(:second, sites, area))
 
   // Taken in the order of the line, much of each term's denominator cancels with the next one's.
   // In `both` all of it does, so that's far quicker to keep than the second group's own sum.
-  for line in traced {
-    for stretch in line.stretches {
+  for i, line in traced {
+    spec own = waters.area_of(:first, traced[..i], sites, area)
+    spec other = waters.area_of(:second, traced[..i], sites, area)
+
+    invariant first.equals(own) and both.equals(own.plus(other))
+
+    for j, stretch in line.stretches {
+      spec own_so_far = waters.along(line.stretches[..j], own, :first, area)
+      spec other_so_far = waters.along(line.stretches[..j], other, :second, area)
+
+      invariant first.equals(own_so_far) and both.equals(own_so_far.plus(other_so_far))
+
+      proof ratio.sums_regroup(
+        own_so_far,
+        other_so_far,
+        waters.added_by(stretch, :first, area),
+        waters.added_by(stretch, :second, area),
+      )
       term = correction(:first, stretch, area)
       first = first.add(term)
       both = both.add(term.add(correction(:second, stretch, area)))
@@ -51,15 +73,36 @@ pub fn measure(traced: [Line], sites: [Site], area: Rectangle) -> Shares {
   }
 
   if not both.is_exactly(area.square_meters()) { panic("the groups' waters fill the study area") }
-  Shares { first, second: Fraction.whole(area.square_meters()).sub(first) }
+  second = Fraction.whole(area.square_meters()).sub(first)
+  proof fraction.rest_is_other_part(
+    both,
+    first,
+    second,
+    area.square_meters(),
+    waters.area_of(:first, traced, sites, area),
+    waters.area_of(:second, traced, sites, area),
+  )
+  Shares { first, second }
 }
 
 // All of the area if the group has the southern end of its east edge, and otherwise none. A tie
 // goes to the point that's nearer just north of that corner, and then just west of there.
 fn starting_area(group: Group, sites: [Site], area: Rectangle) -> Fraction {
+  proved require plane.are_apart(sites)
+  claim result.equals(waters.area_of(group, [], sites, area))
+
   view = area.seen_by(group)
   nearest = sites.min_by(site => rank_at_corner(site.at.seen_by(group), view))
     else panic("a survey always has a point")
+  prove every site in sites {
+    not waters.wins_corner(site.at.seen_by(group), nearest.at.seen_by(group), view)
+  }
+
+  prove every site in sites {
+    site == nearest or waters.wins_corner(nearest.at.seen_by(group), site.at.seen_by(group), view)
+  }
+
+  prove waters.has_corner(group, sites, area) == (nearest.group == group)
   Fraction.whole(if nearest.group == group { area.square_meters() } else { 0 })
 }
 
@@ -71,6 +114,8 @@ fn rank_at_corner(point: Point, view: Rectangle) -> (Int, Int, Int) {
 // study area's edges only the east one adds to that, and `measure` starts as if it had one owner.
 // This is a stretch's own part of the integral, plus the change of owner that it makes there.
 fn correction(group: Group, stretch: Stretch, area: Rectangle) -> Fraction {
+  claim result.equals(waters.added_by(stretch, group, area))
+
   (start, end, view) =
     (stretch.start.seen_by(group), stretch.end.seen_by(group), area.seen_by(group))
   if start.x.is_exactly(view.east) and end.x.is_exactly(view.east) { return Fraction.whole(0) }
@@ -81,6 +126,8 @@ fn correction(group: Group, stretch: Stretch, area: Rectangle) -> Fraction {
 
 // Where the line meets the east edge, the edge's part of the integral from there northward.
 fn handed_over(place: Position, view: Rectangle) -> Fraction {
+  claim result.equals(waters.band_north_of(place, view))
+
   if place.x.is_exactly(view.east) and not place.y.is_exactly(view.south) {
     Fraction.whole(view.north).sub(place.y).mul(Fraction.whole(view.width()))
   } else {

@@ -3,6 +3,7 @@
 import ./fraction { Fraction }
 import ./meaning { Place }
 import ./plane { Point, Position, Rectangle, Site, max_coordinate }
+import ./ratio { Ratio }
 
 part proofs/bisector
 
@@ -26,16 +27,8 @@ const whole_map = Span {
   high: Offset { numerator: 4 * max_coordinate, denominator: 1 },
 }
 
-// An Offset with numbers of any size, for claims.
-pub spec data Ratio { numerator: Int, denominator: Int } where denominator > 0
-
 pub spec fn Offset.ratio(self) -> Ratio {
   Ratio { numerator: @numerator, denominator: @denominator }
-}
-
-pub spec fn Ratio.is_at_most(self, other: Ratio) -> Bool {
-  opaque
-  @numerator * other.denominator <= other.numerator * @denominator
 }
 
 pub spec fn Span.has(self, t: Ratio) -> Bool {

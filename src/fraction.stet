@@ -1,12 +1,26 @@
 // Exact fractions of any size. An area's denominator grows with every turning point around it, so
 // no fixed width would do.
 import big { Integer }
+import ./ratio { Ratio }
 
 part proofs/fraction
 
 // Always in lowest terms, so `==` compares values and a Fraction can be a Map's key.
 pub type Fraction { pub readonly numerator: Integer, pub readonly denominator: Integer }
   claim @denominator.value() > 0
+
+pub spec fn Fraction.equals(self, exact: Ratio) -> Bool {
+  opaque
+  @numerator.value() * exact.denominator == exact.numerator * @denominator.value()
+}
+
+pub spec fn Fraction.ratio(self) -> Ratio {
+  opaque
+
+  claim @equals(result)
+
+  Ratio { numerator: @numerator.value(), denominator: @denominator.value() }
+}
 
 pub spec fn Fraction.is_sum(self, a: Fraction, b: Fraction) -> Bool {
   top = a.numerator.value() * b.denominator.value() + b.numerator.value() * a.denominator.value()
@@ -21,6 +35,7 @@ pub spec fn Fraction.rounds_to(self, number: Int, times: Int, per: Int) -> Bool 
 
 pub fn Fraction.whole(number: Int) -> Fraction {
   claim result.numerator.value() == number and result.denominator.value() == 1
+  claim result.equals(Ratio.whole(number))
 
   Fraction { numerator: Integer.from_int(number), denominator: Integer.from_int(1) }
 }
@@ -28,6 +43,7 @@ pub fn Fraction.whole(number: Int) -> Fraction {
 pub fn Fraction.new(numerator: i128, denominator: i128) -> Fraction {
   require denominator > 0
   claim result.numerator.value() * denominator == numerator * result.denominator.value()
+  claim result.equals(Ratio { numerator, denominator })
 
   (top, bottom) = (Integer.from_i128(numerator), Integer.from_i128(denominator))
   cancel(top, bottom, gcd(top, bottom))
@@ -37,6 +53,11 @@ pub fn Fraction.new(numerator: i128, denominator: i128) -> Fraction {
 // two long numbers, which keeps a long sum quick.
 pub fn Fraction.add(self, other: Fraction) -> Fraction {
   claim result.is_sum(self, other)
+  claim every a: Ratio, b: Ratio {
+    if @equals(a) and other.equals(b) { result.equals(a.plus(b)) }
+  } by {
+    sums_are_equal(result, self, other, a, b)
+  }
 
   common = gcd(@denominator, other.denominator)
   own_part = divide_exactly(@denominator, common)
@@ -47,6 +68,11 @@ pub fn Fraction.add(self, other: Fraction) -> Fraction {
 
 pub fn Fraction.sub(self, other: Fraction) -> Fraction {
   claim @is_sum(result, other)
+  claim every a: Ratio, b: Ratio {
+    if @equals(a) and other.equals(b) { result.equals(a.minus(b)) }
+  } by {
+    differences_are_equal(result, self, other, a, b)
+  }
 
   @add(Fraction { numerator: other.numerator.neg(), denominator: other.denominator })
 }
@@ -54,6 +80,11 @@ pub fn Fraction.sub(self, other: Fraction) -> Fraction {
 pub fn Fraction.mul(self, other: Fraction) -> Fraction {
   claim result.numerator.value() * (@denominator.value() * other.denominator.value())
     == @numerator.value() * other.numerator.value() * result.denominator.value()
+  claim every a: Ratio, b: Ratio {
+    if @equals(a) and other.equals(b) { result.equals(a.times(b)) }
+  } by {
+    products_are_equal(result, self, other, a, b)
+  }
 
   (top, bottom) = (@numerator.mul(other.numerator), @denominator.mul(other.denominator))
   cancel(top, bottom, gcd(top, bottom))
@@ -68,7 +99,7 @@ pub fn Fraction.is_below(self, other: Fraction) -> Bool {
 }
 
 pub fn Fraction.is_exactly(self, number: Int) -> Bool {
-  claim result == (@numerator.value() == number * @denominator.value())
+  claim result == @equals(Ratio.whole(number))
 
   @numerator.compare(@denominator.mul_int(number)) == 0
 }

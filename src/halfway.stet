@@ -1,9 +1,10 @@
 // Finds the straight stretches that make up the halfway line.
 import random
-import ./bisector { Pair, Ratio, Span }
+import ./bisector { Pair, Span }
 import ./meaning { Place }
 import ./patches { Patch }
 import ./plane { Point, Position, Rectangle, Site }
+import ./ratio { Ratio }
 
 part proofs/halfway
 

@@ -5,16 +5,6 @@ spec fn Limit.admits(self, t: Ratio) -> Bool {
   @slope * t.numerator <= @bound * t.denominator
 }
 
-pub proof fn order_is_transitive(t: Ratio, u: Ratio, v: Ratio) {
-  about t.is_at_most(u), u.is_at_most(v)
-  claim if t.is_at_most(u) and u.is_at_most(v) { t.is_at_most(v) }
-}
-
-pub proof fn order_is_total(t: Ratio, u: Ratio) {
-  about t.is_at_most(u)
-  claim t.is_at_most(u) or u.is_at_most(t)
-}
-
 // A limit admits the offsets on one side of its edge, or else all or none of them.
 proof fn limit_is_one_sided(limit: Limit, t: Ratio) {
   about limit.admits(t)

@@ -16,3 +16,63 @@ pub proof fn rest_is_rounded(a: Fraction, b: Fraction, whole: Int, parts: Int, r
   scaling_keeps_order(2 * b_error, b_bottom * whole, a_bottom)
   scaling_keeps_order(-2 * b_error, b_bottom * whole, a_bottom)
 }
+
+proof fn sums_are_equal(sum: Fraction, x: Fraction, y: Fraction, a: Ratio, b: Ratio) {
+  require sum.is_sum(x, y), x.equals(a), y.equals(b)
+  claim sum.equals(a.plus(b))
+
+  common_factor_cancels(sum, a.plus(b), x.denominator.value() * y.denominator.value())
+}
+
+proof fn differences_are_equal(rest: Fraction, x: Fraction, y: Fraction, a: Ratio, b: Ratio) {
+  require x.is_sum(rest, y), x.equals(a), y.equals(b)
+  claim rest.equals(a.minus(b))
+
+  (x_bottom, y_bottom) = (x.denominator.value(), y.denominator.value())
+  top = x.numerator.value() * y_bottom - y.numerator.value() * x_bottom
+  prove rest.numerator.value() * (x_bottom * y_bottom) == top * rest.denominator.value()
+  prove top * (a.denominator * b.denominator)
+    == (a.numerator * b.denominator - b.numerator * a.denominator) * (x_bottom * y_bottom)
+  prove top * a.minus(b).denominator == a.minus(b).numerator * (x_bottom * y_bottom)
+  common_factor_cancels(rest, a.minus(b), x_bottom * y_bottom)
+}
+
+proof fn products_are_equal(product: Fraction, x: Fraction, y: Fraction, a: Ratio, b: Ratio) {
+  require product.numerator.value() * (x.denominator.value() * y.denominator.value())
+    == x.numerator.value() * y.numerator.value() * product.denominator.value()
+  require x.equals(a), y.equals(b)
+  claim product.equals(a.times(b))
+
+  common_factor_cancels(product, a.times(b), x.denominator.value() * y.denominator.value())
+}
+
+pub proof fn rest_is_other_part(
+  total: Fraction,
+  part: Fraction,
+  rest: Fraction,
+  whole: Int,
+  a: Ratio,
+  b: Ratio,
+) {
+  require total.equals(a.plus(b)), total.equals(Ratio.whole(whole)), part.equals(a)
+  require Fraction.whole(whole).is_sum(rest, part)
+  claim rest.equals(b)
+
+  common_factor_cancels(Fraction.whole(whole), a.plus(b), total.denominator.value())
+  differences_are_equal(rest, Fraction.whole(whole), part, a.plus(b), a)
+  subtracting_undoes_adding(rest, a, b)
+}
+
+proof fn subtracting_undoes_adding(rest: Fraction, a: Ratio, b: Ratio) {
+  require rest.equals(a.plus(b).minus(a))
+  claim rest.equals(b)
+
+  common_factor_cancels(rest, b, a.denominator * a.denominator)
+}
+
+proof fn common_factor_cancels(x: Fraction, a: Ratio, factor: Int) {
+  require factor > 0
+  require x.numerator.value() * a.denominator * factor
+    == a.numerator * x.denominator.value() * factor
+  claim x.equals(a)
+}
