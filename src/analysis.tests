@@ -1,3 +1,5 @@
+import sim
+import tasks
 import ./maps { Sketch, rectangle }
 import ./model
 import ./plane { Group, Site }
@@ -29,4 +31,14 @@ test "the area that changes sides is what the other group gains in the model" (
   other = owner.other()
   expect moved == model.area_of(other, kept, area).sub(model.area_of(other, sites, area))
   expect not moved.is_below(Fraction.whole(0))
+}
+
+test "a negative area that changes sides stops the run" {
+  coasts = Survey.parse("group,islet,point,x,y\nW,Holm,a,0,5\nE,Rock,b,7,5\nE,Isle,c,9,5\n")
+  too_little = Shares { first: Fraction.whole(99), second: Fraction.whole(1) }
+  rock = coasts.find_islet("Rock")
+  sim.allow_panics(1)
+  expect tasks.isolated(
+    () => influence(rock, coasts, rectangle(0, 0, 10, 10), too_little).moved
+  ) fails tasks.StopReport { .. }
 }

@@ -1,6 +1,6 @@
 // What "halfway" means. The other modules' claims are stated in these terms, and none of this runs.
 import ./bisector { Pair }
-import ./plane { Point, Position, Rectangle, Site }
+import ./plane { Group, Point, Position, Rectangle, Site }
 
 // Any place whose coordinates are fractions: (x / scale, y / scale), with numbers of any size.
 pub spec data Place { x: Int, y: Int, scale: Int } where scale > 0
@@ -28,6 +28,16 @@ pub spec fn Place.is_halfway(self, pair: Pair, sites: [Site]) -> Bool {
     and sites.has(Site { at: pair.second, group: :second })
     and @remoteness(pair.first) == @remoteness(pair.second)
     and @has_none_nearer(pair.first, sites)
+}
+
+// Whether a group has a point that's at least as near to this place as all of the other group's.
+pub spec fn Place.belongs_to(self, group: Group, sites: [Site]) -> Bool {
+  opaque
+  any own in sites {
+    own.group == group and every rival in sites {
+      rival.group == group or @remoteness(own.at) <= @remoteness(rival.at)
+    }
+  }
 }
 
 pub spec fn Place.of(position: Position) -> Place {

@@ -76,3 +76,33 @@ proof fn common_factor_cancels(x: Fraction, a: Ratio, factor: Int) {
     == a.numerator * x.denominator.value() * factor
   claim x.equals(a)
 }
+
+// If two parts make up the same whole before and after, what one loses the other gains.
+pub proof fn loss_is_gain(
+  whole: Int,
+  moved: Fraction,
+  a: Fraction,
+  b: Fraction,
+  new_a: Fraction,
+  new_b: Fraction,
+) {
+  require Fraction.whole(whole).is_sum(b, a), Fraction.whole(whole).is_sum(new_b, new_a)
+  require a.is_sum(moved, new_a)
+  claim new_b.is_sum(moved, b)
+
+  (total, lost, kept) = (Ratio.whole(whole), moved.ratio(), new_a.ratio())
+  sums_are_equal(a, moved, new_a, lost, kept)
+  differences_are_equal(b, Fraction.whole(whole), a, total, lost.plus(kept))
+  differences_are_equal(new_b, Fraction.whole(whole), new_a, total, kept)
+  prove total.minus(lost.plus(kept)) == total.minus(kept).minus(lost)
+  adding_undoes_subtracting(new_b, moved, b, total.minus(kept))
+}
+
+proof fn adding_undoes_subtracting(sum: Fraction, part: Fraction, rest: Fraction, total: Ratio) {
+  require sum.equals(total), rest.equals(total.minus(part.ratio()))
+  claim sum.is_sum(part, rest)
+
+  both = part.ratio().plus(rest.ratio())
+  prove both.numerator * total.denominator == total.numerator * both.denominator
+  common_factor_cancels(sum, both, total.denominator)
+}
