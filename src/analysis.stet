@@ -48,6 +48,8 @@ pub fn divide(coasts: Survey, area: Rectangle) -> Division {
     line.closes_unless_loose(result.lines.flat_map(each => each.stretches))
   }
 
+  claim identical(result.labels, coasts.labels())
+
   sites = coasts.sites()
   stretches = halfway.find_stretches(sites, area)
   traced = lines.join(stretches)

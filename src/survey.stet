@@ -88,6 +88,8 @@ fn group_names(rows: [(Int, Row)]) -> (Text, Text) {
 
 pub fn CoastalPoint.label(self) -> Text { "{@islet}/{@name}" }
 
+pub spec fn CoastalPoint.has_label(self, label: Str) -> Bool { label == @islet + "/" + @name }
+
 pub fn Survey.name_of(self, group: Group) -> Str {
   match group {
     :first => @first_name
@@ -107,13 +109,44 @@ pub fn Survey.sites(self) -> List<Site> {
 
 // The labels of the points at each position.
 pub fn Survey.labels(self) -> Map<Point, List<Text>> {
+  claim every point in @points {
+    result.get(point.at) is some(found) and found.any(label => point.has_label(label))
+  }
+
+  claim every at, found in result {
+    every label in found {
+      any point in @points { point.at == at and point.has_label(label) }
+    }
+  }
+
   var labels = Map<Point, List<Text>>()
-  for point in @points { labels.get_or_insert(point.at, []).push(point.label()) }
+  for index, point in @points {
+    invariant every done in @points[..index] {
+      labels.get(done.at) is some(found) and found.any(label => done.has_label(label))
+    }
+
+    invariant every at, found in labels {
+      every label in found {
+        any done in @points { done.at == at and done.has_label(label) }
+      }
+    }
+
+    labels.get_or_insert(point.at, []).push(point.label())
+  }
+
   labels
 }
 
 // Finds an islet by its name, or by GROUP/NAME.
 pub fn Survey.find_islet(self, wanted: Str) -> Islet {
+  claim if succeeds {
+    wanted == result.name or wanted == @name_of(result.group) + "/" + result.name
+  }
+
+  claim if succeeds {
+    any point in @points { point.group == result.group and point.islet == result.name }
+  }
+
   islets = Set.of(@points.map(point => Islet { group: point.group, name: point.islet })).keys()
   if islets.filter(islet => @full_name(islet) == wanted) is [islet] { return islet }
 
