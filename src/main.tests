@@ -1,5 +1,9 @@
 // These tests run the real main on a simulated machine.
 import server/scenarios { CommandResult, run_command, start_command }
+import ./audit { Audit, group_name }
+import ./maps { Lagoon, Sketch, rectangle, sites_of }
+import ./plane { Site, max_coordinate }
+import ./survey { CoastalPoint, Islet }
 
 const strait: Str = embed "../examples/strait.csv"
 
@@ -108,6 +112,67 @@ test "a position that two islets share stays, under the other islet's name" with
     expect printed.count("between Calf/b = Holm/d (W)") == 1
     expect printed.count("between Holm/d (W)") == 1
     expect printed.ends_with("  0.000000 km², from W to E\n")
+  })
+}
+
+// Both groups use the same islets' names, and some positions are on two islets.
+fn named_points(sites: [Site]) -> List<CoastalPoint> {
+  var points = List<CoastalPoint>()
+  for index, site in sites.sorted_by(site => site.group is :second) {
+    islet = ["Holm", "Calf", "Rock"][index % 3]
+    points.push(CoastalPoint { group: site.group, islet, name: "p{index}", at: site.at })
+    if index % 5 == 4 {
+      points.push(CoastalPoint { group: site.group, islet: "Holm", name: "q{index}", at: site.at })
+    }
+  }
+
+  points
+}
+
+// Runs the tool with the islet of the point at `choice` ignored.
+fn audit_report(sites: [Site], area: Rectangle, choice: Int, is_exact: Bool) {
+  points = named_points(sites)
+  var input = "group,islet,point,x,y\n"
+  for point in points {
+    input.add("{group_name(point.group)},{point.islet},{point.name},{point.at.x},{point.at.y}\n")
+  }
+
+  chosen = points[choice % points.size]
+  var command = "- --area {area.west} {area.south} {area.east} {area.north}"
+  command.add(" --ignore {group_name(chosen.group)}/{chosen.islet}")
+  if is_exact { command.add(" --exact") }
+  with_tool(() => {
+    outcome = run_command(command, input)
+    expect outcome.exit_code == 0 and outcome.stderr == ""
+    ignored = Islet { group: chosen.group, name: chosen.islet }
+    Audit { points, area, is_exact }.check_report(outcome.stdout, ignored)
+  })
+}
+
+test "the report matches the model" (sketch: Sketch, choice: u8, is_exact: Bool) with scenarios {
+  sites = sketch.sites()
+  if sites.any(site => site.group != sites[0].group) {
+    audit_report(sites, sketch.area(), choice, is_exact)
+  }
+}
+
+test "a report with loops matches the model" (lagoon: Lagoon, choice: u8, is_exact: Bool)
+    with scenarios {
+  audit_report(lagoon.sites(), lagoon.area(), choice, is_exact)
+}
+
+test "the report on the whole map matches the model" with scenarios {
+  far = max_coordinate
+  sites = sites_of([(-far, -far), (far, far - 1), (3, -far)], [(far, -far), (1 - far, far), (7, 1)])
+  audit_report(sites, rectangle(-far, -far, far, far), choice: each(0..6), is_exact: true)
+}
+
+test "a turning point just below zero has a minus sign only if it shows" with scenarios {
+  input = "group,islet,point,x,y\nW,A,a,0,-2000\nE,B,b,1,2000\n"
+  with_tool(() => {
+    printed = run_command("- --area 1 -9 9 9", input).stdout
+    expect printed.contains("  (1, -1/8000), about (1.000, 0.000)\n")
+    expect printed.contains("  (9, -17/8000), about (9.000, -0.002)\n")
   })
 }
 

@@ -1,0 +1,161 @@
+// Reads a printed report, and checks each of its rows against the model. It rounds and writes
+// numbers by itself, so that it shares none of that with src/report.stet.
+import ./fraction { Fraction }
+import ./model
+import ./plane { Group, Point, Position, Rectangle, Site }
+import ./survey { CoastalPoint, Islet }
+
+pub table group_name(group: Group) -> Str {
+  :first  => "Westray"
+  :second => "Eastmark"
+}
+
+// What a report was asked for.
+pub data Audit { points: List<CoastalPoint>, area: Rectangle, is_exact: Bool }
+
+// One of the model's stretches.
+data Side { first: Point, start: Position, end: Position }
+
+pub fn Audit.check_report(self, printed: Str, ignored: Islet) {
+  var blocks: List<Text> = printed.split_text("\n\n").map(block => copy block)
+  expect blocks.remove(0) == @summary()
+  @check_division("", edit blocks)
+
+  kept = @points.filter(point => (point.group, point.islet) != (ignored.group, ignored.name))
+  without = Audit { ..self, points: kept }
+  without.check_division(" without {ignored.name}", edit blocks)
+
+  gainer = ignored.group.other()
+  moved = without.area_of(gainer).sub(@area_of(gainer))
+  var change = "Area that changes sides if {ignored.name} is ignored\n"
+  change.add("  {square_kilometers(nearest(moved))}, from {group_name(ignored.group)}")
+  change.add(" to {group_name(gainer)}\n")
+  if @is_exact { change.add("  Exactly {fraction_text(moved)} m²\n") }
+  expect blocks == [change]
+}
+
+fn Audit.sites(self) -> List<Site> {
+  Set.of(@points.map(point => Site { at: point.at, group: point.group })).keys()
+}
+
+fn Audit.area_of(self, group: Group) -> Fraction { model.area_of(group, @sites(), @area) }
+fn Audit.whole(self) -> Int { (@area.east - @area.west) * (@area.north - @area.south) }
+
+fn Audit.summary(self) -> Text {
+  var text = "Study area: x from {@area.west} to {@area.east} m, "
+  text.add("y from {@area.south} to {@area.north} m, {square_kilometers(@whole())}")
+  for group in Group.all {
+    own = @points.filter(point => point.group == group)
+    islets = own.group_by(point => point.islet).size
+    text.add("\n{group_name(group)}: {own.size.with_noun("point")} on {islets.with_noun("islet")}")
+  }
+
+  text
+}
+
+// Checks and removes the blocks of one halfway line and its table of areas.
+fn Audit.check_division(self, suffix: Str, edit blocks: List<Text>) {
+  var unlisted = Map<Text, Side>()
+  for (first, second, start, end) in model.stretches(@sites(), @area) {
+    row = "      between {@names_at(first)} (Westray) and {@names_at(second)} (Eastmark)"
+    unlisted[row] = Side { first, start, end }
+  }
+
+  ending = if unlisted.is_empty() {
+    ": none in the study area"
+  } else {
+    ", with Westray on the left"
+  }
+
+  expect blocks.remove(0) == "Halfway line{suffix}{ending}"
+
+  var starts = List<(Bool, Position)>()
+  while blocks[0].starts_with("Line") {
+    block = blocks.remove(0)
+    sides = block.lines().filter_map(row => unlisted.swap_remove(row))
+    @check_line(block, starts.size + 1, sides)
+    starts.push((is_loop(sides), sides[0].start))
+  }
+
+  expect unlisted.is_empty()
+  for i in 1..starts.size {
+    ((was_loop, earlier), (is_now_loop, later)) = (starts[i - 1], starts[i])
+    expect if was_loop == is_now_loop { not is_west_of(later, earlier) } else { is_now_loop }
+  }
+
+  // The fixed reports in main.tests check how the columns line up.
+  expect blocks.remove(0).lines().map(row => row.words().list().join(" ")) == @area_rows(suffix)
+}
+
+fn Audit.names_at(self, at: Point) -> Text {
+  @points.filter(point => point.at == at).map(point => "{point.islet}/{point.name}").join(" = ")
+}
+
+fn Audit.check_line(self, block: Str, number: Int, sides: [Side]) {
+  var kind = "from edge to edge"
+  if is_loop(sides) {
+    has_first = model.encloses(sides.map(side => (side.start, side.end)), sides[0].first)
+    kind = "closed loop with {group_name(if has_first { :first } else { :second })} inside"
+    expect not sides.any(side => is_west_of(side.start, sides[0].start))
+  }
+
+  rows = block.lines()
+  expect rows.size == 2 * sides.size + 2
+  expect rows[0] == "Line {number}: {kind}, {sides.size.with_noun("stretch", "stretches")}"
+  for index, side in sides {
+    expect rows[2 * index + 1] == turning_point(side.start)
+    expect rows[2 * index + 3] == turning_point(side.end)
+  }
+}
+
+fn is_loop(sides: [Side]) -> Bool { sides[0].start == sides[sides.size - 1].end }
+
+// Due south counts as west.
+fn is_west_of(a: Position, b: Position) -> Bool {
+  a.x.is_below(b.x) or (a.x == b.x and a.y.is_below(b.y))
+}
+
+fn Audit.area_rows(self, suffix: Str) -> List<Text> {
+  first = @area_of(:first)
+  (rounded, share) = (nearest(first), nearest(first.mul(Fraction(10_000, @whole()))))
+  var rows: List<Text> = [
+    "Areas{suffix}",
+    "Westray {square_kilometers(rounded)} {decimal(share, 2)}%",
+    "Eastmark {square_kilometers(@whole() - rounded)} {decimal(10_000 - share, 2)}%",
+    "Total {square_kilometers(@whole())} 100.00%",
+  ]
+  if @is_exact {
+    rows.push("Westray has exactly {fraction_text(first)} m²")
+    rows.push("Eastmark has exactly {fraction_text(@area_of(:second))} m²")
+  }
+
+  rows
+}
+
+fn turning_point(place: Position) -> Text {
+  exact = "  ({fraction_text(place.x)}, {fraction_text(place.y)})"
+  if not exact.contains("/") { return exact }
+  decimals = [place.x, place.y].map(meters => decimal(nearest(meters.mul(Fraction.whole(1000))), 3))
+  "{exact}, about ({decimals.join(", ")})"
+}
+
+fn fraction_text(value: Fraction) -> Text {
+  "{value.numerator}/{value.denominator}".trim_suffix("/1")
+}
+
+// A half goes to the even neighbor.
+fn nearest(value: Fraction) -> Int {
+  division = value.numerator.div_rem_floor(value.denominator) else panic("a denominator isn't 0")
+  below = division.quotient.to_int() else panic("the map's numbers fit in an Int")
+  past_half = division.remainder.mul_int(2).compare(value.denominator)
+  if past_half > 0 or (past_half == 0 and below % 2 != 0) { below + 1 } else { below }
+}
+
+fn decimal(units: Int, places: Int) -> Text {
+  (sign, scale) = (if units < 0 { "-" } else { "" }, 10.pow(places))
+  "{sign}{units.abs() / scale}.{(units.abs() % scale).zero_pad(places)}"
+}
+
+fn square_kilometers(square_meters: Int) -> Text {
+  "{(square_meters / 1_000_000).with_commas()}.{(square_meters % 1_000_000).zero_pad(6)} km²"
+}
