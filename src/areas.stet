@@ -94,15 +94,7 @@ fn starting_area(group: Group, sites: [Site], area: Rectangle) -> Fraction {
   view = area.seen_by(group)
   nearest = sites.min_by(site => rank_at_corner(site.at.seen_by(group), view))
     else panic("a survey always has a point")
-  prove every site in sites {
-    not waters.wins_corner(site.at.seen_by(group), nearest.at.seen_by(group), view)
-  }
 
-  prove every site in sites {
-    site == nearest or waters.wins_corner(nearest.at.seen_by(group), site.at.seen_by(group), view)
-  }
-
-  prove waters.has_corner(group, sites, area) == (nearest.group == group)
   Fraction.whole(if nearest.group == group { area.square_meters() } else { 0 })
 }
 

@@ -57,7 +57,6 @@ pub fn find_stretches(sites: [Site], area: Rectangle, few_sites: Int = 12) -> Li
   spans = find_spans(sites, area, few_sites)
   var stretches = List<Stretch>()
   for pair, span in spans {
-    invariant stretches.all_distinct(stretch => stretch.controls)
     invariant every stretch in stretches { not _rest.has(stretch.controls) }
 
     stretch = Stretch {

@@ -127,9 +127,9 @@ fn trace_all(stretches: [Stretch], keeping_to: Group) -> List<Line> {
   // Open lines go first, so that none is entered in its middle. All that's left then is loops.
   entrances = network.entrances()
   for count, index in entrances {
-    invariant network.accounts_for(is_used, lines, [])
-    invariant network.has_no_new_loose_end(is_used, lines)
     invariant every done in entrances[..count] { is_used[done] }
+
+    // No walk makes a new entrance.
     invariant every place: Position {
       if surplus(place, network.stretches) <= 0 { network.unused_surplus(place, is_used) <= 0 }
     }
@@ -139,8 +139,6 @@ fn trace_all(stretches: [Stretch], keeping_to: Group) -> List<Line> {
 
   proof only_loops_are_left(network, is_used)
   for index in 0..is_used.size {
-    invariant network.accounts_for(is_used, lines, [])
-    invariant network.has_no_new_loose_end(is_used, lines)
     invariant network.has_only_loops_left(is_used)
     invariant every done in 0..index { is_used[done] }
 
@@ -165,12 +163,10 @@ fn Network.entrances(self) -> List<Int> {
   }
 
   for place, exits in @exits {
-    invariant every index in entrances { @is_entrance(index) }
     invariant every index, stretch in @stretches {
       if @is_entrance(index) { entrances.has(index) or _rest.has(stretch.start) }
     }
 
-    prove exits == leaving(place, @stretches)
     prove surplus(place, @stretches) == exits.size - (@arrivals.get(place) else []).size
     if exits.size > (@arrivals.get(place) else []).size { entrances.extend(exits) }
   }

@@ -8,13 +8,10 @@ pub proof fn rest_is_rounded(a: Fraction, b: Fraction, whole: Int, parts: Int, r
   (a_bottom, b_bottom) = (a.denominator.value(), b.denominator.value())
   a_error = rounded * (a_bottom * whole) - a.numerator.value() * parts
   b_error = (parts - rounded) * (b_bottom * whole) - b.numerator.value() * parts
-  prove whole * a_bottom * b_bottom
-    == a.numerator.value() * b_bottom + b.numerator.value() * a_bottom
+
+  // The two errors are equal and opposite, once each is divided by its denominator.
   prove b_error * a_bottom == -a_error * b_bottom
   scaling_keeps_order(2 * a_error, a_bottom * whole, b_bottom)
-  scaling_keeps_order(-2 * a_error, a_bottom * whole, b_bottom)
-  scaling_keeps_order(2 * b_error, b_bottom * whole, a_bottom)
-  scaling_keeps_order(-2 * b_error, b_bottom * whole, a_bottom)
 }
 
 proof fn sums_are_equal(sum: Fraction, x: Fraction, y: Fraction, a: Ratio, b: Ratio) {
@@ -30,10 +27,8 @@ proof fn differences_are_equal(rest: Fraction, x: Fraction, y: Fraction, a: Rati
 
   (x_bottom, y_bottom) = (x.denominator.value(), y.denominator.value())
   top = x.numerator.value() * y_bottom - y.numerator.value() * x_bottom
-  prove rest.numerator.value() * (x_bottom * y_bottom) == top * rest.denominator.value()
   prove top * (a.denominator * b.denominator)
     == (a.numerator * b.denominator - b.numerator * a.denominator) * (x_bottom * y_bottom)
-  prove top * a.minus(b).denominator == a.minus(b).numerator * (x_bottom * y_bottom)
   common_factor_cancels(rest, a.minus(b), x_bottom * y_bottom)
 }
 
@@ -66,8 +61,6 @@ pub proof fn rest_is_other_part(
 proof fn subtracting_undoes_adding(rest: Fraction, a: Ratio, b: Ratio) {
   require rest.equals(a.plus(b).minus(a))
   claim rest.equals(b)
-
-  common_factor_cancels(rest, b, a.denominator * a.denominator)
 }
 
 proof fn common_factor_cancels(x: Fraction, a: Ratio, factor: Int) {
@@ -91,9 +84,7 @@ pub proof fn loss_is_gain(
   claim new_b.is_sum(moved, b)
 
   (total, lost, kept) = (Ratio.whole(whole), moved.ratio(), new_a.ratio())
-  sums_are_equal(a, moved, new_a, lost, kept)
   differences_are_equal(b, Fraction.whole(whole), a, total, lost.plus(kept))
-  differences_are_equal(new_b, Fraction.whole(whole), new_a, total, kept)
   prove total.minus(lost.plus(kept)) == total.minus(kept).minus(lost)
   adding_undoes_subtracting(new_b, moved, b, total.minus(kept))
 }

@@ -183,8 +183,6 @@ proof fn starts_match_ends(starts: [Stretch], ends: [Stretch], at: Position) {
   claim starts.count(stretch => stretch.start == at) == ends.count(stretch => stretch.end == at)
 
   if starts.last() is some(last) {
-    prove starts.count(stretch => stretch.start == last.start) > 0
-    prove ends.count(stretch => stretch.end == last.start) > 0
     if ends.find_where(stretch => stretch.end == last.start) is some(index) {
       starts_match_ends(starts[..starts.size - 1], ends.without(index), at)
     }
