@@ -4,6 +4,8 @@ import ./maps { Lagoon, Sketch, rectangle, sites_of }
 import ./model
 
 fn shares_of(sites: [Site], area: Rectangle) -> Shares {
+  proved require plane.are_apart(sites)
+
   measure(lines.join(halfway.find_stretches(sites, area)), sites, area)
 }
 
