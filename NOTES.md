@@ -8,9 +8,10 @@
 ## Rules that must always hold
 1. Every turning point is exactly as far from one group as from the other.
 2. The points named for a stretch are the nearest ones all along it.
-3. No part of the line inside the study area is left out. In particular, a closed loop around an isolated islet is never dropped.
+3. No part of the line inside the study area is left out or listed twice. Each line closes or runs from edge to edge, and a closed loop around an isolated islet is never dropped.
 4. The groups' areas add up to the whole study area, both exactly and as printed.
 5. Ignoring an islet never gains its own group any area, and what that group loses the other gains.
+6. The groups share no position.
 
 ## Other rules
 - Only the listed points count. The coast between two of them isn't filled in.

@@ -35,16 +35,32 @@ A million points along ordinary coasts take about 4 seconds. Very long lines and
 
 ## What's proved
 
-For any points and any study area, whenever the computation finishes:
+For any points that were read and any study area, whenever the computation finishes:
 
-- Every turning point, and every place on a stretch, is in the study area and exactly as far from one group as from the other.
-- A stretch's two controlling points are the nearest ones all along it.
-- No part of the line that has any length is missing, so every stretch of a loop around an islet is there.
-- The groups' areas add up to the study area, both exactly and when rounded. The second is worked out as the rest, so this doesn't show that the split is right.
-- Ignoring an islet removes its points and no others.
+- **Points.** The groups share no position, and each position is used once, however many points are there. The names kept for a position are those of its points.
+- **The line.** Every turning point, and every place on a stretch, is in the study area and exactly as far from one group as from the other. A stretch's two controlling points are the nearest ones all along it. No part of the line that has any length is missing, and no stretch is listed twice.
+- **Loops.** A line is left open only between two loose ends, which are places that more stretches leave than reach, or fewer. So a part of the line that has no loose end comes out as closed loops. That open lines end only on the study area's edge is checked on every run.
+- **Areas.** Each group's area is exactly the sum that Green's theorem gives for its side of the line: a trapezoid for each stretch, and its part of the area's edge. That this sum is the size of the group's waters is only tested.
+- **Rounding.** Each group's area and percentage is within half a unit of the exact value, in its last digit, and the rounded values still add up.
+- **Ignoring an islet** removes its points and no others. No place goes over to its group, and none leaves the other. The area that changes sides is exactly what the one group loses and what the other gains.
 
-The main claims are on `divide` in src/analysis.stet, in the terms of src/halfway.stet and src/meaning.stet.
+The main claims are in src/analysis.stet, in the terms of src/meaning.stet, src/halfway.stet, src/lines.stet and src/waters.stet. They start after the CSV is decoded, and stop before the report is put into words.
 
-**Checked on every run:** each stretch starts where the one before it ends, neither area is negative, and no arithmetic overflows.
+## What's checked on every run
 
-**Only tested:** the size of each area and of the area that changes sides, against a slow model that builds every point's polygon; that no stretch is listed twice, and that each line closes or runs from edge to edge; reading the file; and printing the report, including the points' names.
+If one of these fails, the tool has a bug. It prints no report, and exits with 101.
+
+- Each stretch starts where the one before it ends, and each line closes or runs from edge to edge.
+- The groups' sums, which start from opposite corners and use different edges, add up to exactly the study area.
+- Neither group's area is negative, and nor is the area that changes sides.
+- No arithmetic overflows.
+
+## What's only tested
+
+These are compared with a slow model that builds every point's polygon, on generated maps that are full of ties and loops:
+
+- The size of each area, and of the area that changes sides.
+- That each isolated islet gets a loop of its own, even where lines cross (NOTES.md has the one exception), and which group is said to be inside.
+- Every row of the printed report: the lines' order, the turning points and their decimals, the controlling points' names, and the rounded areas.
+
+Reading the file and the command line, the refusals, and that fractions are in lowest terms have tests of their own.
