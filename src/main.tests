@@ -58,6 +58,18 @@ test "the report has the loop around an isolated islet" with scenarios {
   })
 }
 
+// Each rock's waters are a square that the other group surrounds, and the squares share a side.
+test "two isolated rocks that face each other both get their loops" with scenarios {
+  west = "W,Main,a,-3,0\nW,Main,b,-1,2\nW,Main,c,-1,-2\nW,Rock,top,1,0\n"
+  east = "E,Main,d,3,0\nE,Main,e,1,2\nE,Main,f,1,-2\nE,Rock,top,-1,0\n"
+  input = "group,islet,point,x,y\n" + each(west + east, east + west)
+  with_tool(() => {
+    printed = run_command("- --area -5 -5 5 5", input).stdout
+    expect printed.count("closed loop with W inside, 4 stretches") == 1
+    expect printed.count("closed loop with E inside, 4 stretches") == 1
+  })
+}
+
 test "the line may miss the study area" with scenarios {
   with_tool(() => {
     printed = run_command("wedge.csv --area 10 -10 20 0").stdout
