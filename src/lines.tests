@@ -99,11 +99,8 @@ fn check_loops(sites: [Site], area: Rectangle, chart: Chart) {
     (line.enclosed_group(), Set.of(facing))
   })
 
-  around_first = chart.outlines(:first, sites)
-  for outline in around_first { expect found.has((:first, outline)) }
-  for outline in chart.outlines(:second, sites) {
-    // A stretch that's on loops around both groups goes to the first group's.
-    expect found.has((:second, outline)) != around_first.any(other => other.has_any(outline))
+  for group in Group.all {
+    for outline in chart.outlines(group, sites) { expect found.has((group, outline)) }
   }
 
   for line in loops {
