@@ -8,7 +8,7 @@
 ## Rules that must always hold
 1. Every turning point is exactly as far from one group as from the other.
 2. The points named for a stretch are the nearest ones all along it.
-3. No part of the line inside the study area is left out or listed twice. Each line closes or runs from edge to edge, and a closed loop around an isolated islet is never dropped.
+3. No part of the line inside the study area is left out, or listed twice without the report saying so. Each line closes or runs from edge to edge, and a closed loop around an isolated islet is never dropped.
 4. The groups' areas add up to the whole study area, both exactly and as printed.
 5. Ignoring an islet never gains its own group any area, and what that group loses the other gains.
 6. The groups share no position.
@@ -20,7 +20,7 @@
 - A new stretch begins wherever a controlling point changes, even if the line goes straight on.
 - Open lines are listed before loops, each kind from west to east by where it starts. A loop starts at its westernmost turning point, or the southern one of two.
 - A loop that the study area's edge cuts is reported as the open lines that remain.
-- Lines can cross where four or more points are equally near. They're then joined so as to close loops. Each stretch is listed once, so if loops around both groups share one, the first group's loop gets it, and the other loop's stretches are listed in the lines around it.
+- Lines can cross where four or more points are equally near. They're then joined so as to close loops. If loops around both groups share a stretch, the first group's loop gets it, and the other loop's stretches go to the lines around it. That loop then comes again in one piece after all the other lines, with its stretches marked as "also listed above".
 - Points of one group may share a position, and are then named together, as in `Calf/b = Holm/d`. An exactly repeated row counts once. One name for two positions on an islet is refused.
 - Names are matched exactly, including their case, once the spaces around them are removed. They can't be blank or hold control characters.
 - Areas are printed to the nearest square meter. The second group gets the rest, so that the two add up. The area that changes sides is rounded from its exact value, and so may differ by a square meter from the difference between the two tables.

@@ -38,7 +38,7 @@ A million points along ordinary coasts take about 4 seconds. Very long lines and
 For any points that were read and any study area, whenever the computation finishes:
 
 - **Points.** The groups share no position, and each position is used once, however many points are there. The names kept for a position are those of its points.
-- **The line.** Every turning point, and every place on a stretch, is in the study area and exactly as far from one group as from the other. A stretch's two controlling points are the nearest ones all along it. No part of the line that has any length is missing, and no stretch is listed twice.
+- **The line.** Every turning point, and every place on a stretch, is in the study area and exactly as far from one group as from the other. A stretch's two controlling points are the nearest ones all along it. No part of the line that has any length is missing, and no stretch is listed twice, except in a loop that's marked "also listed above". That happens where loops around both groups share a stretch.
 - **Loops.** A line is left open only between two loose ends, which are places that more stretches leave than reach, or fewer. So a part of the line that has no loose end comes out as closed loops. That open lines end only on the study area's edge is checked on every run.
 - **Areas.** Each group's area is exactly the sum that Green's theorem gives for its side of the line: a trapezoid for each stretch, and its part of the area's edge. That this sum is the size of the group's waters is only tested.
 - **Rounding.** Each group's area and percentage is within half a unit of the exact value, in its last digit, and the rounded values still add up.
@@ -60,7 +60,7 @@ If one of these fails, the tool has a bug. It prints no report, and exits with 1
 These are compared with a slow model that builds every point's polygon, on generated maps that are full of ties and loops:
 
 - The size of each area, and of the area that changes sides.
-- That each isolated islet gets a loop of its own, even where lines cross (NOTES.md has the one exception), and which group is said to be inside.
+- That each isolated islet gets a loop of its own, even where lines cross, and which group is said to be inside.
 - Every row of the printed report: the lines' order, the turning points and their decimals, the controlling points' names, and the rounded areas.
 
 Reading the file and the command line, the refusals, and that fractions are in lowest terms have tests of their own.

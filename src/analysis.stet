@@ -9,10 +9,12 @@ import ./plane { Group, Point, Rectangle }
 import ./survey { Islet, Survey }
 import ./waters
 
+// `lines` has each stretch once, and `overlapping` has the further loops that those stretches make.
 // `labels` names the coastal points that the division was drawn from.
 pub data Division {
   area: Rectangle,
   lines: List<Line>,
+  overlapping: List<Line>,
   shares: Shares,
   labels: Map<Point, List<Text>>,
 } where every line in lines { line.is_closed() or line.crosses(area) }
@@ -48,6 +50,12 @@ pub fn divide(coasts: Survey, area: Rectangle) -> Division {
     line.closes_unless_loose(result.lines.flat_map(each => each.stretches))
   }
 
+  // A further loop adds nothing to the line.
+  claim every ring in result.overlapping {
+    ring.is_closed()
+      and every stretch in ring.stretches { lines.times_listed(stretch, result.lines) > 0 }
+  }
+
   claim identical(result.labels, coasts.labels())
 
   sites = coasts.sites()
@@ -57,6 +65,7 @@ pub fn divide(coasts: Survey, area: Rectangle) -> Division {
   Division {
     area,
     lines: traced,
+    overlapping: lines.overlapping_loops(traced),
     shares: areas.measure(traced, sites, area),
     labels: coasts.labels(),
   }

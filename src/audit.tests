@@ -55,13 +55,13 @@ fn Audit.summary(self) -> Text {
 
 // Checks and removes the blocks of one halfway line and its table of areas.
 fn Audit.check_division(self, suffix: Str, edit blocks: List<Text>) {
-  var unlisted = Map<Text, Side>()
+  var expected = Map<Text, Side>()
   for (first, second, start, end) in model.stretches(@sites(), @area) {
     row = "      between {@names_at(first)} (Westray) and {@names_at(second)} (Eastmark)"
-    unlisted[row] = Side { first, start, end }
+    expected[row] = Side { first, start, end }
   }
 
-  ending = if unlisted.is_empty() {
+  ending = if expected.is_empty() {
     ": none in the study area"
   } else {
     ", with Westray on the left"
@@ -69,18 +69,24 @@ fn Audit.check_division(self, suffix: Str, edit blocks: List<Text>) {
 
   expect blocks.remove(0) == "Halfway line{suffix}{ending}"
 
-  var starts = List<(Bool, Position)>()
+  // Open lines come first, then loops, and then the loops whose stretches were listed already.
+  var starts = List<((Bool, Bool), Position)>(), unlisted = copy expected
   while blocks[0].starts_with("Line") {
     block = blocks.remove(0)
-    sides = block.lines().filter_map(row => unlisted.swap_remove(row))
-    @check_line(block, starts.size + 1, sides)
-    starts.push((is_loop(sides), sides[0].start))
+    is_repeat = unlisted.is_empty()
+    sides = block.lines().filter_map(row => {
+      if is_repeat { expected.get(row) } else { unlisted.swap_remove(row) }
+    })
+
+    expect is_loop(sides) or not is_repeat
+    @check_line(block, starts.size + 1, sides, is_repeat)
+    starts.push(((is_repeat, is_loop(sides)), sides[0].start))
   }
 
   expect unlisted.is_empty()
   for i in 1..starts.size {
-    ((was_loop, earlier), (is_now_loop, later)) = (starts[i - 1], starts[i])
-    expect if was_loop == is_now_loop { not is_west_of(later, earlier) } else { is_now_loop }
+    ((kind, earlier), (next_kind, later)) = (starts[i - 1], starts[i])
+    expect if kind == next_kind { not is_west_of(later, earlier) } else { kind < next_kind }
   }
 
   // The fixed reports in main.tests check how the columns line up.
@@ -91,7 +97,7 @@ fn Audit.names_at(self, at: Point) -> Text {
   @points.filter(point => point.at == at).map(point => "{point.islet}/{point.name}").join(" = ")
 }
 
-fn Audit.check_line(self, block: Str, number: Int, sides: [Side]) {
+fn Audit.check_line(self, block: Str, number: Int, sides: [Side], is_repeat: Bool) {
   var kind = "from edge to edge"
   if is_loop(sides) {
     has_first = model.encloses(sides.map(side => (side.start, side.end)), sides[0].first)
@@ -101,7 +107,8 @@ fn Audit.check_line(self, block: Str, number: Int, sides: [Side]) {
 
   rows = block.lines()
   expect rows.size == 2 * sides.size + 2
-  expect rows[0] == "Line {number}: {kind}, {sides.size.with_noun("stretch", "stretches")}"
+  remark = if is_repeat { " that are also listed above" } else { "" }
+  expect rows[0] == "Line {number}: {kind}, {sides.size.with_noun("stretch", "stretches")}{remark}"
   for index, side in sides {
     expect rows[2 * index + 1] == turning_point(side.start)
     expect rows[2 * index + 3] == turning_point(side.end)

@@ -65,6 +65,22 @@ pub fn join(stretches: [Stretch]) -> List<Line> {
   in_report_order(loops + trace_all(unclosed, :second))
 }
 
+// `join` uses each stretch once, so where loops around both groups share one, it only closes the
+// first group's. This returns the second group's, from west to east.
+pub fn overlapping_loops(joined: [Line]) -> List<Line> {
+  claim every line in result {
+    line.is_closed() and every stretch in line.stretches { times_listed(stretch, joined) > 0 }
+  }
+
+  // Loops can only share a stretch where lines meet, and on most maps none do.
+  stretches = stretches_of(joined)
+  if Set.of(stretches.map(stretch => stretch.start)).size == stretches.size { return [] }
+
+  known = Set.of(joined)
+  loops = trace_all(stretches, :second).filter(line => line.enclosed_group() == :second)
+  in_report_order(loops.filter(line => not known.has(line)))
+}
+
 fn stretches_of(lines: [Line]) -> List<Stretch> {
   claim every stretch: Stretch { result.count_of(stretch) == times_listed(stretch, lines) }
 

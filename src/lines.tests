@@ -93,7 +93,9 @@ test "the same holds on a full grid, where lines often cross" (
 
 // The model's bodies of water have their loops, and each loop names the group that it encloses.
 fn check_loops(sites: [Site], area: Rectangle, chart: Chart) {
-  loops = join(halfway.find_stretches(sites, area)).filter(line => line.is_closed())
+  joined = join(halfway.find_stretches(sites, area))
+  overlapping = overlapping_loops(joined)
+  loops = joined.filter(line => line.is_closed()) + overlapping
   found = loops.map(line => {
     facing = line.stretches.map(stretch => (stretch.controls.first, stretch.controls.second))
     (line.enclosed_group(), Set.of(facing))
@@ -101,6 +103,12 @@ fn check_loops(sites: [Site], area: Rectangle, chart: Chart) {
 
   for group in Group.all {
     for outline in chart.outlines(group, sites) { expect found.has((group, outline)) }
+  }
+
+  // No loop is listed twice, and stretches are only repeated for a body of water's sake.
+  expect Set.of(loops).size == loops.size
+  for (_, facing) in found.last_items(overlapping.size) {
+    expect chart.outlines(:second, sites).has(facing)
   }
 
   for line in loops {

@@ -173,6 +173,14 @@ test "a report with loops matches the model" (lagoon: Lagoon, choice: u8, is_exa
   audit_report(lagoon.sites(), lagoon.area(), choice, is_exact)
 }
 
+test "a report with loops that share stretches matches the model" with scenarios {
+  sites = sites_of(
+    [(-3, 0), (-1, 2), (-1, -2), (1, 0), (-3, 4), (-1, 6), (1, 4)],
+    [(3, 0), (1, 2), (1, -2), (-1, 0), (3, 4), (1, 6), (-1, 4)],
+  )
+  audit_report(sites, rectangle(-5, -5, 5, 9), choice: each(0, 1, 2, 7), is_exact: false)
+}
+
 test "the report on the whole map matches the model" with scenarios {
   far = max_coordinate
   sites = sites_of([(-far, -far), (far, far - 1), (3, -far)], [(far, -far), (1 - far, far), (7, 1)])

@@ -49,9 +49,10 @@ fn Report.line_section(self, title: Str, division: Division) -> Text {
   if division.lines.is_empty() { return "{title}: none in the study area\n" }
 
   var text = "{title}, with {@coasts.name_of(:first)} on the left\n"
-  for index, line in division.lines {
+  for index, line in division.lines + division.overlapping {
+    remark = if index < division.lines.size { "" } else { " that are also listed above" }
     text.add("\nLine {index + 1}: {@kind_of(line)}, ")
-    text.add("{line.stretches.size.with_noun("stretch", "stretches")}\n")
+    text.add("{line.stretches.size.with_noun("stretch", "stretches")}{remark}\n")
     text.add(@route(line, division.labels))
   }
 
