@@ -127,6 +127,14 @@ test "a position that two islets share stays, under the other islet's name" with
   })
 }
 
+test "an islet is ignored whole, though one row's name ends in a no-break space" with scenarios {
+  with_tool(() => {
+    input = wedge + "W,Calf\u{a0},d,2,4\n"
+    printed = run_command("- --area -9 -9 9 9 --ignore Calf", input).stdout
+    expect printed.ends_with("  0.000048 km², from W to E\n")
+  })
+}
+
 // Both groups use the same islets' names, and some positions are on two islets.
 fn named_points(sites: [Site]) -> List<CoastalPoint> {
   var points = List<CoastalPoint>()
