@@ -1,3 +1,5 @@
+import random
+import unicode
 import ./maps { point, sites_of }
 
 const header = "group,islet,point,x,y\n"
@@ -63,4 +65,51 @@ test "points are refused just when the groups share a position, and otherwise al
   } else {
     expect Survey.parse(text).points.map(kept => Site { at: kept.at, group: kept.group }) == sites
   }
+}
+
+// Every Unicode space that isn't a control character.
+const spaces = " \u{a0}\u{1680}\u{2000}\u{2001}\u{2002}\u{2003}\u{2004}\u{2005}\u{2006}\u{2007}"
+  + "\u{2008}\u{2009}\u{200a}\u{202f}\u{205f}\u{3000}"
+
+const unseen = "\u{ad}\u{200b}\u{2060}\u{feff}"
+
+// Writes a text in one of the ways that a reader couldn't tell from it.
+fn disguised(text: Str, edit rng: random.Rng) -> Text {
+  (gaps, marks) = (spaces.char_list(), unseen.char_list())
+  var written = ""
+  for c in " {text} ".chars {
+    if c == ' ' {
+      for _ in 0..1 + rng.below(2) { written.push_char(gaps[rng.below(gaps.size)]) }
+    } else {
+      written.add(if rng.below(2) == 0 { unicode.nfd("{c}") } else { "{c}" })
+    }
+
+    if rng.below(4) == 0 { written.push_char(marks[rng.below(marks.size)]) }
+  }
+
+  written
+}
+
+test "differences that can't be seen don't change what a name means" (seed: u64) {
+  rows = [
+    (["group", "islet", "point"], "x,y"),
+    (["Vest Å", "Lille Ö", "Pointe é"], "0,0"),
+    (["Vest Å", "Lille Ö", "Näs"], "1,0"),
+    (["Øst", "Lille Ö", "Näs"], "5,5"),
+    (["Vest Å", "Lille O", "Näs"], "2,0"),
+    (["Vest Å", "Lille Ö", "Pointe é"], "0,0"),
+  ]
+  var rng = random.new(seed), plain = "", pasted = ""
+  for (names, position) in rows {
+    plain.add("{names.join(",")},{position}\n")
+    for name in names { pasted.add("{disguised(name, edit rng)},") }
+    pasted.add("{position}\n")
+  }
+
+  survey = Survey.parse(pasted)
+  expect survey == Survey.parse(plain) and survey.points.size == 4
+  expect survey.find_islet(disguised("Vest Å/Lille Ö", edit rng))
+    == Islet { group: :first, name: "Lille Ö" }
+  expect refusal(header + "W,{disguised("", edit rng)},p,0,0\n")
+    == "islet: can't be blank, on line 2"
 }
