@@ -22,5 +22,5 @@
 - A loop that the study area's edge cuts is reported as the open lines that remain.
 - Lines can cross where four or more points are equally near. They're then joined so as to close loops. If loops around both groups share a stretch, the first group's loop gets it, and the other loop's stretches go to the lines around it. That loop then comes again in one piece after all the other lines, with its stretches marked as "also listed above".
 - Points of one group may share a position, and are then named together, as in `Calf/b = Holm/d`. An exactly repeated row counts once. One name for two positions on an islet is refused.
-- Names are matched exactly, including their case, once the spaces around them are removed. They can't be blank or hold control characters.
+- Names are tidied, in the file and in `--ignore`, and then matched exactly, including their case. Tidying removes any kind of space around a name, leaves one plain space between words, drops soft hyphens and zero-width spaces, and joins each accent to its letter. Names can't be blank or hold control characters.
 - Areas are printed to the nearest square meter. The second group gets the rest, so that the two add up. The area that changes sides is rounded from its exact value, and so may differ by a square meter from the difference between the two tables.

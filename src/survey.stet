@@ -1,5 +1,6 @@
 // Reads the named coastal points of two island groups from CSV.
 import csv
+import ./names { Name, tidy }
 import ./plane { Coordinate, Group, Point, Site }
 
 pub data CoastalPoint { group: Group, islet: Text, name: Text, at: Point }
@@ -18,13 +19,12 @@ pub type Survey { first_name: Text, second_name: Text, pub readonly points: List
 // Why the input can't be used, in words for the analyst.
 pub data Refusal { reason: Text }
 
-type Name = Text
-  where not it.is_empty(), "can't be blank",
-    not it.char_list().any(c => c.is_unsafe_to_print()), "can't hold a control character"
+data Cells { group: Name, islet: Name, point: Name, x: Coordinate, y: Coordinate }
 
-data Row { group: Name, islet: Name, point: Name, x: Coordinate, y: Coordinate }
+Cells is csv.Csv
 
-Row is csv.Csv
+// A row of the file, with its names tidied.
+data Row { line: Int, group: Text, islet: Text, point: Text, at: Point }
 
 // The group in the first row becomes the first group.
 pub fn Survey.parse(text: Str) -> Survey {
@@ -32,55 +32,57 @@ pub fn Survey.parse(text: Str) -> Survey {
   (first_name, second_name) = group_names(rows)
 
   var points = Map<(Group, Text, Text), CoastalPoint>(), owners = Map<Point, Group>()
-  for (line, row) in rows {
+  for row in rows {
     invariant every _, known in points { owners.get(known.at) == known.group }
 
     group: Group = if row.group == first_name { :first } else { :second }
-    point = CoastalPoint {
-      group,
-      islet: row.islet,
-      name: row.point,
-      at: Point { x: row.x, y: row.y },
-    }
-
+    point = CoastalPoint { group, islet: row.islet, name: row.point, at: row.at }
     if owners.get_or_insert(point.at, group) != group {
-      fail Refusal { reason: "both groups have a point at {point.at}, on line {line}" }
+      fail Refusal { reason: "both groups have a point at {point.at}, on line {row.line}" }
     }
 
     // A row may be repeated, as it is where a coastline closes.
     earlier = points.get_or_insert((group, row.islet, row.point), point).at
     if earlier != point.at {
-      fail Refusal { reason: "{point.label()} is already the point at {earlier}, on line {line}" }
+      fail Refusal {
+        reason: "{point.label()} is already the point at {earlier}, on line {row.line}",
+      }
     }
   }
 
   Survey { first_name, second_name, points: points.values() }
 }
 
-// Returns each row with its line number.
-fn read_rows(text: Str) -> List<(Int, Row)> {
-  var reader = csv.named_reader(text, ','), rows = List<(Int, Row)>()
-  reader.rename_columns(name => name.trim().lower_ascii())
+fn read_rows(text: Str) -> List<Row> {
+  var reader = csv.named_reader(text, ','), rows = List<Row>()
+  reader.rename_columns(name => tidy(name).lower_ascii())
   while reader.next() {
-    rows.push((reader.line, reader.decode<Row>(csv.RecordOptions { trim_cells: true })))
+    cells = reader.decode<Cells>(csv.RecordOptions { trim_cells: true })
+    rows.push(Row {
+      line: reader.line,
+      group: tidy(cells.group),
+      islet: tidy(cells.islet),
+      point: tidy(cells.point),
+      at: Point { x: cells.x, y: cells.y },
+    })
   }
 
   rows
 }
 
-fn group_names(rows: [(Int, Row)]) -> (Text, Text) {
-  var names = List<Text>()
-  for (line, row) in rows {
-    names.push_unique(row.group)
-    if names is [first, second, third] {
+fn group_names(rows: [Row]) -> (Text, Text) {
+  var groups = List<Text>()
+  for row in rows {
+    groups.push_unique(row.group)
+    if groups is [first, second, third] {
       fail Refusal {
-        reason: "{third} is a third group, after {first} and {second}, on line {line}",
+        reason: "{third} is a third group, after {first} and {second}, on line {row.line}",
       }
     }
   }
 
-  [first, second] = names else fail Refusal {
-    reason: "expected the points of two groups, but found {names.size.with_noun("group")}",
+  [first, second] = groups else fail Refusal {
+    reason: "expected the points of two groups, but found {groups.size.with_noun("group")}",
   }
 
   (first, second)
@@ -138,15 +140,16 @@ pub fn Survey.labels(self) -> Map<Point, List<Text>> {
 }
 
 // Finds an islet by its name, or by GROUP/NAME.
-pub fn Survey.find_islet(self, wanted: Str) -> Islet {
+pub fn Survey.find_islet(self, typed: Str) -> Islet {
   claim if succeeds {
-    wanted == result.name or wanted == @name_of(result.group) + "/" + result.name
+    tidy(typed) == result.name or tidy(typed) == @name_of(result.group) + "/" + result.name
   }
 
   claim if succeeds {
     any point in @points { point.group == result.group and point.islet == result.name }
   }
 
+  wanted = tidy(typed)
   islets = Set.of(@points.map(point => Islet { group: point.group, name: point.islet })).keys()
   if islets.filter(islet => @full_name(islet) == wanted) is [islet] { return islet }
 
