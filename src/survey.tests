@@ -18,6 +18,11 @@ test "a spreadsheet's export is read, whatever the order and case of its columns
   expect survey.points.map(each => each.label()) == ["Rø, N/p", "B/q"]
 }
 
+test "two unused columns may have the same heading" {
+  survey = Survey.parse("group,islet,point,x,note,y,note\nW,A,p,1,dry,2,low\nE,B,q,3,,4,\n")
+  expect survey.sites() == sites_of([(1, 2)], [(3, 4)])
+}
+
 test "points at one position are one site that keeps all their names" {
   survey = Survey.parse(header + "W,A,p,0,0\nW,A,p,0,0\nW,C,r,0,0\nE,B,q,5,5\n")
   expect survey.sites() == sites_of([(0, 0)], [(5, 5)])
