@@ -23,6 +23,30 @@ test "two unused columns may have the same heading" {
   expect survey.sites() == sites_of([(1, 2)], [(3, 4)])
 }
 
+test "added columns change nothing, unless one repeats a column that's used" (
+  added: List<(u8, u8)>,
+) {
+  headings = ["note", "Note", " note", "id", "ID", "", "\"a,b\"", "xy", "X", "islet"]
+  plain = header + "W,A,p,1,2\nE,B,q,3,4\n"
+  var rows: List<List<Text>> = plain.lines().map(row => row.split(',').map(cell => copy cell))
+  var is_ambiguous = false
+  for (place, choice) in added {
+    (column, heading) = (Int(place) % (rows[0].size + 1), headings[Int(choice) % headings.size])
+    for index, edit row in rows {
+      row.insert(column, if index == 0 { heading } else { "7" })
+    }
+
+    if heading is "X" | "islet" { is_ambiguous = true }
+  }
+
+  text = rows.map(row => row.join(",")).join("\n")
+  if is_ambiguous {
+    expect refusal(text) == "two columns have the same name, on line 1"
+  } else {
+    expect Survey.parse(text) == Survey.parse(plain)
+  }
+}
+
 test "points at one position are one site that keeps all their names" {
   survey = Survey.parse(header + "W,A,p,0,0\nW,A,p,0,0\nW,C,r,0,0\nE,B,q,5,5\n")
   expect survey.sites() == sites_of([(0, 0)], [(5, 5)])
