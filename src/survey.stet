@@ -54,8 +54,9 @@ pub fn Survey.parse(text: Str) -> Survey {
 }
 
 fn read_rows(text: Str) -> List<Row> {
-  var reader = csv.named_reader(text, ','), rows = List<Row>()
-  reader.rename_columns(name => tidy(name).lower_ascii())
+  sheet = number_unused_headings(text)
+  var reader = csv.named_reader(sheet, ','), rows = List<Row>()
+  reader.rename_columns(column_name)
   while reader.next() {
     cells = reader.decode<Cells>(csv.RecordOptions { trim_cells: true })
     rows.push(Row {
@@ -68,6 +69,24 @@ fn read_rows(text: Str) -> List<Row> {
   }
 
   rows
+}
+
+fn column_name(heading: Str) -> Text { tidy(heading).lower_ascii() }
+
+// The reader refuses any repeated heading, so this makes those of the unused columns differ.
+fn number_unused_headings(text: Str) -> Text {
+  var header = csv.reader(text, ','), changes = List<csv.Change>()
+  if not header.next() { return text }
+
+  used = csv.column_names<Cells>()
+  for column, heading in header.row {
+    if used.has(column_name(heading)) { continue }
+    changes.push(:set(header.row_number, column, "{heading} (column {column + 1})"))
+  }
+
+  csv.with_changes(text, csv.Writer.for_programs(','), changes) catch csv.MissingRow(_) {
+    panic("the header was just read")
+  }
 }
 
 fn group_names(rows: [Row]) -> (Text, Text) {

@@ -23,6 +23,11 @@ test "two unused columns may have the same heading" {
   expect survey.sites() == sites_of([(1, 2)], [(3, 4)])
 }
 
+test "an unused heading's line breaks count toward a bad cell's line" {
+  expect refusal("\"a\nb\",\"a\nb\"," + header + ",,W,A,p,0,z\n")
+    == "y: must be a whole number, on line 4"
+}
+
 test "added columns change nothing, unless one repeats a column that's used" (
   added: List<(u8, u8)>,
 ) {
