@@ -19,3 +19,9 @@ code=0
 "$PROGRAM" missing.csv --area 0 0 1 1 2> err || code=$?
 test "$code" = 2
 grep -qF 'no such file or folder' err
+
+# A report that's lost isn't a success.
+code=0
+"$PROGRAM" points.csv --area 0 0 10000 10000 >&- 2> err || code=$?
+test "$code" = 3
+grep -qF 'the report is incomplete' err
