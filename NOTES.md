@@ -4,6 +4,8 @@
 - **What if both groups list the same position?** A whole region around it would be equally far from both, so there is no line to draw. The file is refused.
 - **What if the ignored islet is all that its group has?** The report then has no second line, and all of that group's area changes sides.
 - **How large may a coordinate be?** The spec doesn't say. Anything beyond ±1,000,000,000 m, 25 times around the Earth, is refused as a mistake. That's the range in which the exact comparisons fit the machine's numbers.
+- **Are `Lone Rock` and `Lone rock` one islet?** They're two, so a slip in one row's capitals or spelling leaves that point in when the islet is ignored. The only sign is the count of islets at the top of the report. Names that differ only in case could be merged or refused instead.
+- **Should an island that both groups have points on be ignored whole?** It counts as one islet of each, and only one of the two can be ignored. Ignoring both could move area in both directions.
 
 ## Rules that must always hold
 1. Every turning point is exactly as far from one group as from the other.

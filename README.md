@@ -31,7 +31,7 @@ The report for the command above includes:
 
 It exits with 1 if the points or the islet are refused, with 2 for a wrong option or a file that can't be read, and with 3 if the report couldn't be written.
 
-A million points along ordinary coasts take about 4 seconds. Very long lines and masses of near ties are slower: a line of 90,000 stretches took 30 seconds, and 50,000 points in one straight row took 17.
+A million points along ordinary coasts take about 4 seconds. Very long lines and masses of near ties are slower: lines with 90,000 stretches in all took 30 seconds, and with 220,000 took 90. 50,000 points in one straight row took 17.
 
 ## What's proved
 
@@ -39,12 +39,12 @@ For any points that were read and any study area, whenever the computation finis
 
 - **Points.** The groups share no position, and each position is used once, however many points are there. The names kept for a position are those of its points.
 - **The line.** Every turning point, and every place on a stretch, is in the study area and exactly as far from one group as from the other. A stretch's two controlling points are the nearest ones all along it. No part of the line that has any length is missing, and no stretch is listed twice, except in a loop that's marked "also listed above". That happens where loops around both groups share a stretch.
-- **Loops.** A line is left open only between two loose ends, which are places that more stretches leave than reach, or fewer. So a part of the line that has no loose end comes out as closed loops. That open lines end only on the study area's edge is checked on every run.
+- **Loops.** A line is left open only between two loose ends, which are places that more stretches leave than reach, or fewer. So a part of the line that has no loose end comes out as closed loops. Where a loop touches an open line, that it still comes out as a loop is only tested. That open lines end only on the study area's edge is checked on every run.
 - **Areas.** Each group's area is exactly the sum that Green's theorem gives for its side of the line: a trapezoid for each stretch, and its part of the area's edge. That this sum is the size of the group's waters is only tested.
 - **Rounding.** Each group's area and percentage is within half a unit of the exact value, in its last digit, and the rounded values still add up.
 - **Ignoring an islet** removes its points and no others. No place goes over to its group, and none leaves the other. The area that changes sides is exactly what the one group loses and what the other gains.
 
-The main claims are in src/analysis.stet, in the terms of src/meaning.stet, src/halfway.stet, src/lines.stet and src/waters.stet. They start after the CSV is decoded, and stop before the report is put into words.
+The main claims are in src/analysis.stet, in the terms of src/meaning.stet, src/halfway.stet, src/lines.stet and src/waters.stet. They start from the list of named points, and stop before the report is put into words. That the file's rows all become points, each in the right group and on the right islet, is only tested.
 
 ## What's checked on every run
 
