@@ -1,11 +1,7 @@
 # Notes
 
 ## Open questions
-- **What if both groups list the same position?** A whole region around it would be equally far from both, so there is no line to draw. The file is refused.
-- **What if the ignored islet is all that its group has?** The report then has no second line, and all of that group's area changes sides.
-- **How large may a coordinate be?** The spec doesn't say. Anything beyond ±1,000,000,000 m, 25 times around the Earth, is refused as a mistake. That's the range in which the exact comparisons fit the machine's numbers.
 - **Are `Lone Rock` and `Lone rock` one islet?** They're two, so a slip in one row's capitals or spelling leaves that point in when the islet is ignored. The only sign is the count of islets at the top of the report. Names that differ only in case could be merged or refused instead.
-- **Should an island that both groups have points on be ignored whole?** It counts as one islet of each, and only one of the two can be ignored. Ignoring both could move area in both directions.
 
 ## Rules that must always hold
 1. Every turning point is exactly as far from one group as from the other.
@@ -13,10 +9,11 @@
 3. No part of the line inside the study area is left out, or listed twice without the report saying so. Each line closes or runs from edge to edge, and a closed loop around an isolated islet is never dropped.
 4. The groups' areas add up to the whole study area, both exactly and as printed.
 5. Ignoring an islet never gains its own group any area, and what that group loses the other gains.
-6. The groups share no position.
+6. The groups share no position. A file in which both list the same one is refused.
 
 ## Other rules
 - Only the listed points count. The coast between two of them isn't filled in.
+- Coordinates stop at ±1,000,000,000 m, and any beyond that are refused.
 - Points outside the study area still control the line inside it.
 - The study area includes its edges, so a line along an edge is reported. One that only touches the area at a single place isn't.
 - A new stretch begins wherever a controlling point changes, even if the line goes straight on.
@@ -24,5 +21,7 @@
 - A loop that the study area's edge cuts is reported as the open lines that remain.
 - Lines can cross where four or more points are equally near. They're then joined so as to close loops. If loops around both groups share a stretch, the first group's loop gets it, and the other loop's stretches go to the lines around it. That loop then comes again in one piece after all the other lines, with its stretches marked as "also listed above".
 - Points of one group may share a position, and are then named together, as in `Calf/b = Holm/d`. An exactly repeated row counts once. One name for two positions on an islet is refused.
+- An island that both groups have points on is one islet of each, and naming one of the two never ignores the other.
+- Ignoring a group's only islet moves all of that group's area, and the report has no second line.
 - Names are tidied, in the file and in `--ignore`, and then matched exactly, including their case. Tidying removes any kind of space around a name, leaves one plain space between words, drops soft hyphens and zero-width spaces, and joins each accent to its letter. Names can't be blank or hold control characters.
 - Areas are printed to the nearest square meter. The second group gets the rest, so that the two add up. The area that changes sides is rounded from its exact value, and so may differ by a square meter from the difference between the two tables.
