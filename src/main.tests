@@ -223,6 +223,48 @@ test "bad points exit with 1, and a bad command line with 2" with scenarios {
   })
 }
 
+test "a slip in an islet's capitals is refused, whatever the options" with scenarios {
+  input = strait + "Westray,Lone rock,Landing,52040,19010\n"
+  options = each("--ignore 'Lone Rock'", "--ignore 'Lone rock'", "--ignore Calf", "--exact", "")
+  with_tool(() => {
+    expect run_command("- --area 0 0 70000 40000 {options}", input)
+      == refused(1, "Lone rock and Lone Rock differ only in capitals, on line 10")
+  })
+}
+
+test "groups and islets that differ only in capitals are refused once tidied" with scenarios {
+  (rows, names, line) = each(
+    ("W,Öja,a,0,0\nE,Isle,b,4,0\nW,Holm,c,-3,1\nW,öja,d,0,1\n", "öja and Öja", 5),
+    ("W,Holm,a,0,0\nE,Long Isle,b,4,0\nE,LONG  ISLE ,c,4,1\n", "LONG ISLE and Long Isle", 4),
+    ("West,Holm,a,0,0\nwest,Isle,b,4,0\n", "west and West", 3),
+  )
+  with_tool(() => {
+    expect run_command("- --area -5 -5 5 5", input: "group,islet,point,x,y\n" + rows)
+      == refused(1, "{names} differ only in capitals, on line {line}")
+  })
+}
+
+test "capitals still tell apart the two groups' islets, and what --ignore names" with scenarios {
+  input = "group,islet,point,x,y\nW,Main,a,-4,0\nW,Rock,top,0,0\nE,rock,top,4,0\nE,Main,b,8,0\n"
+  with_tool(() => {
+    printed = run_command("- --area -5 -5 10 5 --ignore rock", input).stdout
+    expect printed.contains("between Rock/top (W) and rock/top (E)\n")
+    expect printed.contains("between Rock/top (W) and Main/b (E)\n")
+    expect printed.ends_with("  0.000020 km², from E to W\n")
+    expect run_command("strait.csv --area 0 0 70000 40000 --ignore 'lone rock'")
+      == refused(1, "no islet is named lone rock")
+  })
+}
+
+test "capitals still tell points apart, and an accent tells islets apart" with scenarios {
+  input = "group,islet,point,x,y\nW,Öja,a,0,4\nW,Öja,A,0,-4\nW,Oja,c,-20,0\nE,Isle,b,4,0\n"
+  with_tool(() => {
+    printed = run_command("- --area -5 -5 5 5", input).stdout
+    expect printed.contains("W: 3 points on 2 islets\n")
+    expect printed.contains("between Öja/A (W)") and printed.contains("between Öja/a (W)")
+  })
+}
+
 test "the islet has to be named so that only one fits" with scenarios {
   input = wedge + "E,Calf,d,9,9\n"
   with_tool(() => {
