@@ -20,3 +20,24 @@ pub fn tidy(name: Str) -> Text {
 // A soft hyphen, a zero-width space, a word joiner or a byte-order mark. The joiners U+200C and
 // U+200D are kept, since they change how a word looks in some scripts.
 fn is_unseen(c: Char) -> Bool { c is '\u{ad}' | '\u{200b}' | '\u{2060}' | '\u{feff}' }
+
+// Whether two tidied names are the same letter for letter, apart from some capitals.
+pub fn differ_only_in_capitals(one: Str, other: Str) -> Bool {
+  if one == other or outline(one) != outline(other) { return false }
+
+  (ones, others) = (unicode.graphemes(one).list(), unicode.graphemes(other).list())
+  ones.size == others.size and every i in 0..ones.size { is_same_letter(ones[i], others[i]) }
+}
+
+// In Turkish, the capital of ı is I and that of i is İ. Yet ı isn't i, nor I İ, so no one key can
+// stand for a letter in every alphabet.
+fn is_same_letter(one: Str, other: Str) -> Bool {
+  fold(one) == fold(other) or (one, other) is ("ı", "I") | ("I", "ı") | ("i", "İ") | ("İ", "i")
+}
+
+// What's left of a name without its capitals and the dots on its i's.
+fn outline(name: Str) -> Text { fold(name).replace("ı", "i").replace("i\u{307}", "i") }
+
+// Unlike `unicode.name_key`, this keeps ß apart from ss. Accents are joined again because some,
+// like that of ẖ, only join to the small letter.
+fn fold(text: Str) -> Text { unicode.fold_simple(unicode.nfc(unicode.lower(text))) }

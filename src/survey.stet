@@ -1,6 +1,6 @@
 // Reads the named coastal points of two island groups from CSV.
 import csv
-import ./names { Name, tidy }
+import ./names { Name, differ_only_in_capitals, tidy }
 import ./plane { Coordinate, Group, Point, Site }
 
 pub data CoastalPoint { group: Group, islet: Text, name: Text, at: Point }
@@ -13,6 +13,14 @@ pub type Survey { first_name: Text, second_name: Text, pub readonly points: List
   claim every one in @points {
     every other in @points {
       if one.at == other.at { one.group == other.group }
+    }
+  }
+
+  // A slip in capitals never makes two groups out of one, or two islets.
+  claim not differ_only_in_capitals(@first_name, @second_name)
+  claim every one in @points {
+    every other in @points {
+      if one.group == other.group { not differ_only_in_capitals(one.islet, other.islet) }
     }
   }
 

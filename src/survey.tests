@@ -147,3 +147,59 @@ test "differences that can't be seen don't change what a name means" (seed: u64)
   expect refusal(header + "W,{disguised("", edit rng)},p,0,0\n")
     == "islet: can't be blank, on line 2"
 }
+
+// Each row has three letters that are easily taken for each other, as a small one and its capital.
+const look_alikes: List<List<List<Text>>> = [
+  [["o", "O"], ["ö", "Ö"], ["о", "О"]],
+  [["s", "S"], ["ß", "ẞ"], ["ss", "SS"]],
+  [["i", "I"], ["ı", "I"], ["i", "İ"]],
+  [["ς", "Σ"], ["ẖ", "H\u{331}"], ["h", "H"]],
+]
+
+// A name of two letters, each of which is one of `letters`.
+fn draw_name(letters: [List<Text>], edit rng: random.Rng) -> (Text, Text) {
+  first = letters[rng.below(letters.size)][rng.below(2)]
+  (first, letters[rng.below(letters.size)][rng.below(2)])
+}
+
+fn is_recased(one: (Text, Text), other: (Text, Text), letters: [List<Text>]) -> Bool {
+  one != other
+    and letters.any(forms => forms.has(one.0) and forms.has(other.0))
+    and letters.any(forms => forms.has(one.1) and forms.has(other.1))
+}
+
+fn spelled(name: (Text, Text)) -> Text { "{name.0}-{name.1}" }
+
+test "a file is refused just when two groups, or a group's islets, differ only in capitals" (
+  seed: u64,
+) {
+  var rng = random.new(seed)
+  letters = look_alikes[rng.below(look_alikes.size)]
+  groups = [draw_name(letters, edit rng), draw_name(letters, edit rng)]
+  if groups[0] == groups[1] { return }
+
+  var rows = List.filled_by(2 + rng.below(8), i => (groups[i % 2], draw_name(letters, edit rng)))
+  rng.shuffle(edit rows)
+
+  var text = copy header, mistakes = List<Text>()
+  for index, (group, islet) in rows {
+    text.add("{disguised(spelled(group), edit rng)},{disguised(spelled(islet), edit rng)},")
+    text.add("p{index},{index},0\n")
+    earlier_groups = rows[..index].map(row => row.0)
+    earlier_islets = rows[..index].filter(row => row.0 == group).map(row => row.1)
+    for (name, earlier) in [(group, earlier_groups), (islet, earlier_islets)] {
+      if earlier.has(name) { continue }
+      for other in earlier.filter(other => is_recased(name, other, letters)) {
+        mistakes.push(
+          "{spelled(name)} and {spelled(other)} differ only in capitals, on line {index + 2}"
+        )
+      }
+    }
+  }
+
+  if mistakes.is_empty() {
+    expect Survey.parse(text).points.map(kept => kept.islet) == rows.map(row => spelled(row.1))
+  } else {
+    expect mistakes.has(refusal(text))
+  }
+}
