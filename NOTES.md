@@ -1,7 +1,7 @@
 # Notes
 
 ## Open questions
-- **Are `Lone Rock` and `Lone rock` one islet?** They're two, so a slip in one row's capitals or spelling leaves that point in when the islet is ignored. The only sign is the count of islets at the top of the report. Names that differ only in case could be merged or refused instead.
+None.
 
 ## Rules that must always hold
 1. Every turning point is exactly as far from one group as from the other.
@@ -10,6 +10,7 @@
 4. The groups' areas add up to the whole study area, both exactly and as printed.
 5. Ignoring an islet never gains its own group any area, and what that group loses the other gains.
 6. The groups share no position. A file in which both list the same one is refused.
+7. No report is printed for a file in which two groups, or two islets of one group, have names that differ only in capitals, whatever the order of its rows.
 
 ## Other rules
 - Only the listed points count. The coast between two of them isn't filled in.
@@ -23,5 +24,6 @@
 - Points of one group may share a position, and are then named together, as in `Calf/b = Holm/d`. An exactly repeated row counts once. One name for two positions on an islet is refused.
 - An island that both groups have points on is one islet of each, and naming one of the two never ignores the other.
 - Ignoring a group's only islet moves all of that group's area, and the report has no second line.
-- Names are tidied, in the file and in `--ignore`, and then matched exactly, including their case. Tidying removes any kind of space around a name, leaves one plain space between words, drops soft hyphens and zero-width spaces, and joins each accent to its letter. Names can't be blank or hold control characters.
+- Names are tidied, in the file and in `--ignore`, and then matched exactly, including their capitals. So `Rock` in one group and `rock` in the other are two islets, and points named `a` and `A` are two points. Tidying removes any kind of space around a name, leaves one plain space between words, drops soft hyphens and zero-width spaces, and joins each accent to its letter. Names can't be blank or hold control characters.
+- For rule 7, tidied names are compared letter for letter, in any alphabet. `Öja` clashes with `öja`, but not with `Oja`, and `Straße` doesn't clash with `STRASSE`. Greek σ and ς are one letter. Turkish capitals count beside the usual ones, so `I` clashes with both `i` and `ı`, and `İ` with `i`, but `Kır` and `Kir` are two names.
 - Areas are printed to the nearest square meter. The second group gets the rest, so that the two add up. The area that changes sides is rounded from its exact value, and so may differ by a square meter from the difference between the two tables.

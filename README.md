@@ -13,6 +13,12 @@ The points are a UTF-8 CSV file, or `-` for standard input, with exactly two gro
     Westray,Holm,South Ness,4000,6000
     Eastmark,Long Isle,Spit,33000,8000
 
+A file is refused if two groups, or two islets of one group, have names that differ only in capitals:
+
+    halfway: Lone rock and Lone Rock differ only in capitals, on line 10
+
+No other slip in spelling is guessed at. A misspelled name makes an islet of its own, which `--ignore` then leaves in. The way to notice it is the count of islets at the top of the report.
+
 | Option | Meaning |
 |-|-|
 | `--area WEST SOUTH EAST NORTH` | The study area's edges. This is required. |
@@ -38,13 +44,14 @@ A million points along ordinary coasts take about 4 seconds. Very long lines and
 For any points that were read and any study area, whenever the computation finishes:
 
 - **Points.** The groups share no position, and each position is used once, however many points are there. The names kept for a position are those of its points.
+- **Names.** Neither the two groups nor any two islets of one group have names that differ only in capitals. Which letters count as the same but for capitals is only tested, and so is that no other file is refused for this.
 - **The line.** Every turning point, and every place on a stretch, is in the study area and exactly as far from one group as from the other. A stretch's two controlling points are the nearest ones all along it. No part of the line that has any length is missing, and no stretch is listed twice, except in a loop that's marked "also listed above". That happens where loops around both groups share a stretch.
 - **Loops.** A line is left open only between two loose ends, which are places that more stretches leave than reach, or fewer. So a part of the line that has no loose end comes out as closed loops. Where a loop touches an open line, that it still comes out as a loop is only tested. That open lines end only on the study area's edge is checked on every run.
 - **Areas.** Each group's area is exactly the sum that Green's theorem gives for its side of the line: a trapezoid for each stretch, and its part of the area's edge. That this sum is the size of the group's waters is only tested.
 - **Rounding.** Each group's area and percentage is within half a unit of the exact value, in its last digit, and the rounded values still add up.
 - **Ignoring an islet** removes its points and no others. No place goes over to its group, and none leaves the other. The area that changes sides is exactly what the one group loses and what the other gains.
 
-The main claims are in src/analysis.stet, in the terms of src/meaning.stet, src/halfway.stet, src/lines.stet and src/waters.stet. They start from the list of named points, and stop before the report is put into words. That the file's rows all become points, each in the right group and on the right islet, is only tested.
+The main claims are in src/survey.stet and src/analysis.stet, in the terms of src/names.stet, src/meaning.stet, src/halfway.stet, src/lines.stet and src/waters.stet. They start from the list of named points, and stop before the report is put into words. That the file's rows all become points, each in the right group and on the right islet, is only tested.
 
 ## What's checked on every run
 

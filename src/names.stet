@@ -41,3 +41,41 @@ fn outline(name: Str) -> Text { fold(name).replace("ı", "i").replace("i\u{307}"
 // Unlike `unicode.name_key`, this keeps ß apart from ss. Accents are joined again because some,
 // like that of ẖ, only join to the small letter.
 fn fold(text: Str) -> Text { unicode.fold_simple(unicode.nfc(unicode.lower(text))) }
+
+// Names of which no two differ only in capitals, in the order that they came. A new name is only
+// compared with those that have its outline.
+pub type Roster { pub readonly names: Set<Text>, by_outline: Map<Text, List<Text>> }
+  claim every one in @names {
+    every other in @names { not differ_only_in_capitals(one, other) }
+  }
+
+  claim every name in @names {
+    @by_outline.get(outline(name)) is some(alike) and alike.has(name)
+  }
+  claim every _, alike in @by_outline {
+    every name in alike { @names.has(name) }
+  }
+
+pub data Clash { later: Text, earlier: Text }
+
+pub fn Roster.new() -> Roster { Roster { names: Set(), by_outline: Map() } }
+
+// A name that's already there may come again.
+pub fn Roster.add(edit self, name: Str) {
+  claim fails == any known in old @names { differ_only_in_capitals(name, known) }
+  claim if succeeds {
+    every other: Text {
+      @names.has(other) == ((old @names).has(other) or other == name)
+    }
+  }
+
+  if @names.has(name) { return }
+
+  edit alike = @by_outline.get_or_insert(outline(name), [])
+  if alike.first_where(known => differ_only_in_capitals(name, known)) is some(earlier) {
+    fail Clash { later: name, earlier }
+  }
+
+  alike.push(name)
+  @names.add(name)
+}

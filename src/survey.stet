@@ -1,6 +1,6 @@
 // Reads the named coastal points of two island groups from CSV.
 import csv
-import ./names { Name, differ_only_in_capitals, tidy }
+import ./names { Clash, Name, Roster, differ_only_in_capitals, tidy }
 import ./plane { Coordinate, Group, Point, Site }
 
 pub data CoastalPoint { group: Group, islet: Text, name: Text, at: Point }
@@ -40,10 +40,13 @@ pub fn Survey.parse(text: Str) -> Survey {
   (first_name, second_name) = group_names(rows)
 
   var points = Map<(Group, Text, Text), CoastalPoint>(), owners = Map<Point, Group>()
+  var islets = [Roster.new(), Roster.new()]
   for row in rows {
     invariant every _, known in points { owners.get(known.at) == known.group }
+    invariant every _, known in points { islets[Int(known.group)].names.has(known.islet) }
 
     group: Group = if row.group == first_name { :first } else { :second }
+    islets[Int(group)].add(row.islet) catch clash { fail capitals_refusal(clash, row.line) }
     point = CoastalPoint { group, islet: row.islet, name: row.point, at: row.at }
     if owners.get_or_insert(point.at, group) != group {
       fail Refusal { reason: "both groups have a point at {point.at}, on line {row.line}" }
@@ -98,21 +101,27 @@ fn number_unused_headings(text: Str) -> Text {
 }
 
 fn group_names(rows: [Row]) -> (Text, Text) {
-  var groups = List<Text>()
+  claim if succeeds { not differ_only_in_capitals(result.0, result.1) }
+
+  var groups = Roster.new()
   for row in rows {
-    groups.push_unique(row.group)
-    if groups is [first, second, third] {
+    groups.add(row.group) catch clash { fail capitals_refusal(clash, row.line) }
+    if groups.names.size > 2 and groups.names.keys() is [first, second, third] {
       fail Refusal {
         reason: "{third} is a third group, after {first} and {second}, on line {row.line}",
       }
     }
   }
 
-  [first, second] = groups else fail Refusal {
-    reason: "expected the points of two groups, but found {groups.size.with_noun("group")}",
+  [first, second] = groups.names.keys() else fail Refusal {
+    reason: "expected the points of two groups, but found {groups.names.size.with_noun("group")}",
   }
 
   (first, second)
+}
+
+fn capitals_refusal(clash: Clash, line: Int) -> Refusal {
+  Refusal { reason: "{clash.later} and {clash.earlier} differ only in capitals, on line {line}" }
 }
 
 pub fn CoastalPoint.label(self) -> Text { "{@islet}/{@name}" }

@@ -61,8 +61,10 @@ test "points at one position are one site that keeps all their names" {
 test "there have to be exactly two groups" {
   expect refusal("") == "expected the points of two groups, but found 0 groups"
   expect refusal(header + "W,A,p,0,0\n") == "expected the points of two groups, but found 1 group"
+  expect refusal(header + "W,A,p,0,0\nE,B,q,1,1\nN,A,r,2,2\n")
+    == "N is a third group, after W and E, on line 4"
   expect refusal(header + "W,A,p,0,0\nE,B,q,1,1\nw,A,r,2,2\n")
-    == "w is a third group, after W and E, on line 4"
+    == "w and W differ only in capitals, on line 4"
 }
 
 test "a position can't be in both groups, and a name can't be in two places" {

@@ -19,3 +19,11 @@ test "$(grep -c 'closed loop with Rocks inside, 4 stretches' out)" = 1799
 grep -qF 'Rocks     900.000000 km²    1.00%' out
 grep -qF 'Reefs  89,100.000000 km²   99.00%' out
 grep -qxF '  1.000000 km², from Rocks to Reefs' out
+
+# A slip in capitals is found however far it is from the right spelling.
+echo 'Rocks,rock 5-5,slip,0,0' >> points.csv
+code=0
+"$PROGRAM" points.csv --area 0 0 1 1 > out 2> err || code=$?
+test "$code" = 1
+test ! -s out
+grep -qxF 'halfway: rock 5-5 and Rock 5-5 differ only in capitals, on line 90603' err
