@@ -11,6 +11,8 @@ None.
 5. Ignoring an islet never gains its own group any area, and what that group loses the other gains.
 6. The groups share no position. A file in which both list the same one is refused.
 7. No report is printed for a file in which two groups, or two islets of one group, have names that differ only in capitals, whatever the order of its rows.
+8. Before rounding, each shape in `--map waters` covers exactly the waters that its row names, and has exactly the report's area. So the two groups' shapes fill the study area and don't overlap.
+9. Every stretch of the report is in `--map stretches` exactly once.
 
 ## Other rules
 - Only the listed points count. The coast between two of them isn't filled in.
@@ -27,3 +29,12 @@ None.
 - Names are tidied, in the file and in `--ignore`, and then matched exactly, including their capitals. So `Rock` in one group and `rock` in the other are two islets, and points named `a` and `A` are two points. Tidying removes any kind of space around a name, leaves one plain space between words, drops soft hyphens and zero-width spaces, and joins each accent to its letter. Names can't be blank or hold control characters.
 - For rule 7, tidied names are compared letter for letter, in any alphabet. `Öja` clashes with `öja`, but not with `Oja`, and `Straße` doesn't clash with `STRASSE`. Greek σ and ς are one letter. Turkish capitals count beside the usual ones, so `I` clashes with both `i` and `ı`, and `İ` with `i`, but `Kır` and `Kir` are two names.
 - Areas are printed to the nearest square meter. The second group gets the rest, so that the two add up. The area that changes sides is rounded from its exact value, and so may differ by a square meter from the difference between the two tables.
+- A table's field is quoted only if it holds a comma or a quote mark. Its coordinates always have three decimals, and are rounded as in the report.
+- `--map stretches` has the report's order, direction and line numbers, and counts each line's stretches from 1. Loops marked "also listed above" have no rows, and with no stretches there's only the heading.
+- `--map waters` has the first group's row before the second's. `moved` comes last, under the ignored islet's group, even if it's empty. `km2` is the report's figure, and not the area of the rounded shape.
+- A shape is a MULTIPOLYGON, or `MULTIPOLYGON EMPTY`, and has just one form. This is decided on exact values, and rounding drops no point.
+  - Each connected body of water is one polygon: its outer ring, anticlockwise, and then its holes, clockwise. A body inside a hole is a polygon of its own, and so is each of two bodies that meet only at points.
+  - No ring passes through a point twice, so a hole that touches another ring at a point is a ring of its own.
+  - Nothing without width is drawn, such as a line along the study area's edge or, in `moved`, a part that the two lines share.
+  - A ring lists every turning point and every corner of the study area that lies on it, even where it goes straight on, and no other points. A line's ends count as turning points, also where it runs along the edge. For `moved`, those of both lines count.
+  - A ring starts at its westernmost point, or the southernmost of those, and ends by repeating it. Polygons are sorted by their outer rings, and a polygon's holes among themselves. Rings are compared point by point, by x and then y.
