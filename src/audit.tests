@@ -166,3 +166,30 @@ fn decimal(units: Int, places: Int) -> Text {
 fn square_kilometers(square_meters: Int) -> Text {
   "{(square_meters / 1_000_000).with_commas()}.{(square_meters % 1_000_000).zero_pad(6)} km²"
 }
+
+// The table of stretches that an analyst would copy out of a report.
+pub fn stretches_table(report: Str) -> Text {
+  var text = "shows,line,stretch,left,right,wkt\n", shows = "all"
+  for block in report.split_text("\n\n") {
+    if block.starts_with("Halfway line without") { shows = "without" }
+    rows = block.lines()
+    heading = rows[0].strip_prefix("Line ") else continue
+    if heading.ends_with("also listed above") { continue }
+
+    for number in 1..rows.size / 2 {
+      names = rows[2 * number].trim_prefix("      between ").trim_suffix(" (Eastmark)")
+      text.add("{shows},{heading.cut(':').0},{number},{names.replace(" (Westray) and ", ",")},")
+      text.add("\"LINESTRING ({copied(rows[2 * number - 1])}, {copied(rows[2 * number + 1])})\"\n")
+    }
+  }
+
+  text
+}
+
+// A turning point's decimals, from its row in the report.
+fn copied(row: Str) -> Text {
+  pair = (row.cut_last('(').1 else panic("a turning point is in parentheses")).trim_suffix(")")
+  pair.split_text(", ")
+    .map(part => if part.contains(".") { "{part}" } else { "{part}.000" })
+    .join(" ")
+}

@@ -1,4 +1,4 @@
-// halfway POINTS --area WEST SOUTH EAST NORTH [--ignore ISLET] [--exact]
+// halfway POINTS --area WEST SOUTH EAST NORTH [--ignore ISLET] [--exact | --map TABLE]
 import cli
 import io
 import system
@@ -6,6 +6,7 @@ import ./analysis
 import ./plane { Coordinate, Rectangle }
 import ./report { Report }
 import ./survey { Refusal, Survey }
+import ./tables
 
 // Traces the line that's equally far from two island groups, and measures the area on each side.
 data Options {
@@ -13,16 +14,22 @@ data Options {
   area: Edges,             // the study area's edges, in whole meters
   ignore: Text?,           // also measure the area that changes sides without this islet
   exact: Bool,             // also give each area as an exact fraction
-}
+  map: Table?,             // print a CSV table with shapes in WKT, in place of the report
+} where map is none or not exact, "--map can't be used with --exact"
+
+type Table = stretches
 
 type Edges = (Coordinate, Coordinate, Coordinate, Coordinate)
   where it.0 < it.2 and it.1 < it.3, "needs WEST below EAST, and SOUTH below NORTH"
 
 Options is cli.Cli {
-  points as "POINTS", area as "--area WEST SOUTH EAST NORTH", ignore as "--ignore ISLET"
+  points as "POINTS",
+  area as "--area WEST SOUTH EAST NORTH",
+  ignore as "--ignore ISLET",
+  map as "--map TABLE"
 }
 
-fn write_report(options: Options) -> Text {
+fn write_answer(options: Options) -> Text {
   input = io.reader_or_stdin(options.points.path()).read_all()
   coasts = Survey.parse(input.utf8() else fail Refusal { reason: "the points aren't UTF-8 text" })
   (west, south, east, north) = options.area
@@ -30,16 +37,16 @@ fn write_report(options: Options) -> Text {
   ignored = options.ignore.map(name => coasts.find_islet(name))
 
   division = analysis.divide(coasts, area)
-  writer = Report { coasts, area, shows_exact: options.exact }
-  overview = writer.overview(division)
-  islet = ignored else return overview
-  influence = analysis.influence(islet, coasts, area, division.shares)
-  "{overview}\n{writer.influence(influence)}"
+  influence = ignored.map(islet => analysis.influence(islet, coasts, area, division.shares))
+  match options.map {
+    none => Report { coasts, area, shows_exact: options.exact }.write(division, influence)
+    some(:stretches) => tables.stretches_table(division, influence)
+  }
 }
 
 fn main() -> u8 {
   options = cli.read<Options>("halfway", reject_repeats: true) catch e { return cli.report(e) }
-  text = write_report(options) catch e {
+  text = write_answer(options) catch e {
     return match e {
       Refusal(refusal) => io.report(1, "halfway: {system.unquoted_line(refusal.reason)}")
       io.Error(reason) => io.report(2, "halfway: {reason}")

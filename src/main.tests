@@ -149,7 +149,7 @@ fn named_points(sites: [Site]) -> List<CoastalPoint> {
   points
 }
 
-// Runs the tool with the islet of the point at `choice` ignored.
+// Checks the report and the tables, with the islet of the point at `choice` ignored.
 fn audit_report(sites: [Site], area: Rectangle, choice: Int, is_exact: Bool) {
   points = named_points(sites)
   var input = "group,islet,point,x,y\n"
@@ -160,12 +160,13 @@ fn audit_report(sites: [Site], area: Rectangle, choice: Int, is_exact: Bool) {
   chosen = points[choice % points.size]
   var command = "- --area {area.west} {area.south} {area.east} {area.north}"
   command.add(" --ignore {group_name(chosen.group)}/{chosen.islet}")
-  if is_exact { command.add(" --exact") }
   with_tool(() => {
-    outcome = run_command(command, input)
+    outcome = run_command(if is_exact { "{command} --exact" } else { command }, input)
     expect outcome.exit_code == 0 and outcome.stderr == ""
     ignored = Islet { group: chosen.group, name: chosen.islet }
     Audit { points, area, is_exact }.check_report(outcome.stdout, ignored)
+    expect run_command("{command} --map stretches", input)
+      == CommandResult { stdout: audit.stretches_table(outcome.stdout) }
   })
 }
 
@@ -296,5 +297,106 @@ test "a reader that goes away ends the tool with 141" with scenarios {
     process = start_command("wedge.csv --area 0 0 1 1")
     process.close_output()
     expect process.wait_for_exit(1m) == 141
+  })
+}
+
+test "the table of stretches has both lines" with scenarios {
+  expected = """
+    shows,line,stretch,left,right,wkt
+    all,1,1,Holm/South Ness,Long Isle/Spit,"LINESTRING (18982.759 0.000, 18323.529 9558.824)"
+    all,1,2,Holm/East Head,Long Isle/Spit,"LINESTRING (18323.529 9558.824, 24420.474 20814.721)"
+    all,1,3,Holm/East Head,Long Isle/Cape,"LINESTRING (24420.474 20814.721, 20346.890 31813.397)"
+    all,1,4,Calf/Light,Long Isle/Cape,"LINESTRING (20346.890 31813.397, 21403.226 40000.000)"
+    all,2,1,Lone Rock/Summit,Long Isle/Spit,"LINESTRING (39396.040 18861.386, 46968.750 5781.250)"
+    all,2,2,Lone Rock/Summit,Far Isle/Stack,"LINESTRING (46968.750 5781.250, 65140.777 16684.466)"
+    all,2,3,Lone Rock/Summit,Far Isle/Beacon,"LINESTRING (65140.777 16684.466, 51133.721 34511.628)"
+    all,2,4,Lone Rock/Summit,Long Isle/Cape,"LINESTRING (51133.721 34511.628, 39396.040 18861.386)"
+    without,1,1,Holm/South Ness,Long Isle/Spit,"LINESTRING (18982.759 0.000, 18323.529 9558.824)"
+    without,1,2,Holm/East Head,Long Isle/Spit,"LINESTRING (18323.529 9558.824, 24420.474 20814.721)"
+    without,1,3,Holm/East Head,Long Isle/Cape,"LINESTRING (24420.474 20814.721, 20346.890 31813.397)"
+    without,1,4,Calf/Light,Long Isle/Cape,"LINESTRING (20346.890 31813.397, 21403.226 40000.000)"
+
+    """
+  with_tool(() => {
+    expect run_command("strait.csv --area 0 0 70000 40000 --ignore 'Lone Rock' --map stretches")
+      == CommandResult { stdout: expected }
+  })
+}
+
+test "a loop that's also listed above has no rows in the table of stretches" with scenarios {
+  input = """
+    group,islet,point,x,y
+    A,RockA,0_0,0,0
+    B,RockB,2_0,2,0
+    B,b,-2_0,-2,0
+    B,b,0_2,0,2
+    B,b,0_-2,0,-2
+    A,a,4_0,4,0
+    A,a,2_2,2,2
+    A,a,2_-2,2,-2
+
+    """
+  expected = """
+    shows,line,stretch,left,right,wkt
+    all,1,1,a/2_2,b/0_2,"LINESTRING (1.000 10.000, 1.000 1.000)"
+    all,1,2,a/2_2,RockB/2_0,"LINESTRING (1.000 1.000, 3.000 1.000)"
+    all,1,3,a/4_0,RockB/2_0,"LINESTRING (3.000 1.000, 3.000 -1.000)"
+    all,1,4,a/2_-2,RockB/2_0,"LINESTRING (3.000 -1.000, 1.000 -1.000)"
+    all,1,5,a/2_-2,b/0_-2,"LINESTRING (1.000 -1.000, 1.000 -10.000)"
+    all,2,1,RockA/0_0,b/0_-2,"LINESTRING (-1.000 -1.000, 1.000 -1.000)"
+    all,2,2,RockA/0_0,RockB/2_0,"LINESTRING (1.000 -1.000, 1.000 1.000)"
+    all,2,3,RockA/0_0,b/0_2,"LINESTRING (1.000 1.000, -1.000 1.000)"
+    all,2,4,RockA/0_0,b/-2_0,"LINESTRING (-1.000 1.000, -1.000 -1.000)"
+
+    """
+  with_tool(() => {
+    expect run_command("- --area -10 -10 10 10", input).stdout.contains("also listed above")
+    expect run_command("- --area -10 -10 10 10 --map stretches", input)
+      == CommandResult { stdout: expected }
+  })
+}
+
+test "with no stretches, their table has only its heading" with scenarios {
+  with_tool(() => {
+    expect run_command("wedge.csv --area 10 -10 20 0 --ignore Calf --map stretches")
+      == CommandResult { stdout: "shows,line,stretch,left,right,wkt\n" }
+  })
+}
+
+test "a table's field is quoted only if it holds a comma or a quote mark" with scenarios {
+  (islet, field) = each(
+    (`"Holm, Outer"`, `"Holm, Outer/a"`),
+    (`"The ""Calf"""`, `"The ""Calf""/a"`),
+    (`"#1; Öja's | end"`, "#1; Öja's | end/a"),
+    ("=Holm", "=Holm/a"),
+  )
+  input = "group,islet,point,x,y\nW,{islet},a,0,0\nE,Isle,b,3,0\nE,Spit,c,3,0\n"
+  with_tool(() => {
+    expect run_command("- --area 0 -1 3 1 --map stretches", input).stdout.lines()[1]
+      == "all,1,1,{field},Isle/b = Spit/c,\"LINESTRING (1.500 -1.000, 1.500 1.000)\""
+  })
+}
+
+test "--map needs a table's name, and can't be used with --exact" with scenarios {
+  with_tool(() => {
+    for word in ["lines", "Stretches", "stretch", "''"] {
+      expect run_command("wedge.csv --area 0 0 1 1 --map {word}")
+        == refused(2, "--map has to be one of stretches (see --help)")
+    }
+
+    expect run_command("wedge.csv --area 0 0 1 1 --map")
+      == refused(2, "--map needs a value after it: TABLE (see --help)")
+    expect run_command("wedge.csv --area 0 0 1 1 --map stretches --exact")
+      == refused(2, "--map can't be used with --exact (see --help)")
+  })
+}
+
+test "a table is refused for the same reasons as the report" with scenarios {
+  command = "- --area 0 0 9 9 --map stretches"
+  with_tool(() => {
+    expect run_command("{command} --ignore Cow", input: wedge)
+      == refused(1, "no islet is named Cow")
+    expect run_command(command, input: wedge + "E,Isle,d,0,0\n")
+      == refused(1, "both groups have a point at (0, 0), on line 5")
   })
 }

@@ -9,13 +9,19 @@ import ./survey { Survey }
 
 // Each is exact to one unit: a square meter, a millimeter, and a hundredth of a percent.
 type SquareKilometers = Decimal(6)
-type Meters = Decimal(3)
+pub type Meters = Decimal(3)
 type Percent = Decimal(2)
 
 // With `shows_exact`, each area is also given as a fraction, which may be thousands of digits long.
 pub data Report { coasts: read Survey, area: Rectangle, shows_exact: Bool }
 
-pub fn Report.overview(self, division: Division) -> Text {
+pub fn Report.write(self, division: Division, influence: Influence?) -> Text {
+  overview = @overview(division)
+  change = influence else return overview
+  "{overview}\n{@influence(change)}"
+}
+
+fn Report.overview(self, division: Division) -> Text {
   [
     @summary(),
     @line_section("Halfway line", division),
@@ -23,7 +29,7 @@ pub fn Report.overview(self, division: Division) -> Text {
   ].join("\n")
 }
 
-pub fn Report.influence(self, influence: Influence) -> Text {
+fn Report.influence(self, influence: Influence) -> Text {
   name = influence.islet.name
   sections = [
     @line_section("Halfway line without {name}", influence.without),
@@ -68,8 +74,8 @@ fn Report.kind_of(self, line: Line) -> Text {
 fn Report.route(self, line: Line, labels: Map<Point, List<Text>>) -> Text {
   var text = "  {position_text(line.start())}\n"
   for stretch in line.stretches {
-    first = labels[stretch.controls.first].join(" = ")
-    second = labels[stretch.controls.second].join(" = ")
+    first = names_at(stretch.controls.first, labels)
+    second = names_at(stretch.controls.second, labels)
     text.add("      between {first} ({@coasts.name_of(:first)})")
     text.add(" and {second} ({@coasts.name_of(:second)})\n")
     text.add("  {position_text(stretch.end)}\n")
@@ -78,12 +84,14 @@ fn Report.route(self, line: Line, labels: Map<Point, List<Text>>) -> Text {
   text
 }
 
+pub fn names_at(at: Point, labels: Map<Point, List<Text>>) -> Text { labels[at].join(" = ") }
+
 fn position_text(place: Position) -> Text {
   if place.x.is_whole() and place.y.is_whole() { return "{place}" }
   "{place}, about ({meters(place.x)}, {meters(place.y)})"
 }
 
-fn meters(exact: Fraction) -> Meters { Meters.units(exact.round(times: 1000)) }
+pub fn meters(exact: Fraction) -> Meters { Meters.units(exact.round(times: 1000)) }
 
 fn Report.area_section(self, title: Str, shares: Shares) -> Text {
   whole = @area.square_meters()
