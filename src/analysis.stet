@@ -11,11 +11,13 @@ import ./waters
 
 // `lines` has each stretch once, and `overlapping` has the further loops that those stretches make.
 // `labels` names the coastal points that the division was drawn from.
+// `corner_owner` has the waters along the east edge, just north of the southeast corner.
 pub data Division {
   area: Rectangle,
   lines: List<Line>,
   overlapping: List<Line>,
   shares: Shares,
+  corner_owner: Group,
   labels: Map<Point, List<Text>>,
 } where every line in lines { line.is_closed() or line.crosses(area) }
 
@@ -56,6 +58,7 @@ pub fn divide(coasts: Survey, area: Rectangle) -> Division {
       and every stretch in ring.stretches { lines.times_listed(stretch, result.lines) > 0 }
   }
 
+  claim (result.corner_owner == :first) == waters.has_corner(:first, coasts.sites(), area)
   claim identical(result.labels, coasts.labels())
 
   sites = coasts.sites()
@@ -67,6 +70,7 @@ pub fn divide(coasts: Survey, area: Rectangle) -> Division {
     lines: traced,
     overlapping: lines.overlapping_loops(traced),
     shares: areas.measure(traced, sites, area),
+    corner_owner: areas.corner_owner(:first, sites, area),
     labels: coasts.labels(),
   }
 }

@@ -85,17 +85,25 @@ pub fn measure(traced: [Line], sites: [Site], area: Rectangle) -> Shares {
   Shares { first, second }
 }
 
-// All of the area if the group has the southern end of its east edge, and otherwise none. A tie
-// goes to the point that's nearer just north of that corner, and then just west of there.
+// All of the area if the group has the southern end of its east edge, and otherwise none.
 fn starting_area(group: Group, sites: [Site], area: Rectangle) -> Fraction {
   proved require plane.are_apart(sites)
   claim result.equals(waters.area_of(group, [], sites, area))
 
-  view = area.seen_by(group)
-  nearest = sites.min_by(site => rank_at_corner(site.at.seen_by(group), view))
+  Fraction.whole(if corner_owner(group, sites, area) == group { area.square_meters() } else { 0 })
+}
+
+// Who has the southern end of the east edge, on a group's view of the map. A tie goes to the point
+// that's nearer just north of that corner, and then just west of there.
+pub fn corner_owner(viewer: Group, sites: [Site], area: Rectangle) -> Group {
+  proved require plane.are_apart(sites)
+  claim (result == viewer) == waters.has_corner(viewer, sites, area)
+
+  view = area.seen_by(viewer)
+  nearest = sites.min_by(site => rank_at_corner(site.at.seen_by(viewer), view))
     else panic("a survey always has a point")
 
-  Fraction.whole(if nearest.group == group { area.square_meters() } else { 0 })
+  nearest.group
 }
 
 fn rank_at_corner(point: Point, view: Rectangle) -> (Int, Int, Int) {

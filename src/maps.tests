@@ -1,6 +1,7 @@
 // Small maps for the tests of the other modules.
 import random
 import ./plane { Group, Point, Rectangle, Site, max_coordinate }
+import ./survey { Survey }
 
 pub fn point(x: Int, y: Int) -> Point { Point { x, y } }
 
@@ -76,4 +77,17 @@ pub fn grid(groups: [Group], width: Int) -> List<Site> {
     at: point(i % width * 2, i / width * 2),
     group: groups[i],
   })
+}
+
+// The sites as a survey, if both groups have one. Each is on the islet Rock or the islet Main.
+pub fn survey_of(sites: [Site], rocks: [Site] = []) -> Survey? {
+  if Set.of(sites.map(site => site.group)).size < 2 { return none }
+
+  var text = "group,islet,point,x,y\n"
+  for index, site in sites.sorted_by(site => site.group is :second) {
+    islet = if rocks.has(site) { "Rock" } else { "Main" }
+    text.add("{site.group.name},{islet},{index},{site.at.x},{site.at.y}\n")
+  }
+
+  Survey.parse(text)
 }

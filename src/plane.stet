@@ -20,6 +20,10 @@ pub fn Point.squared_distance(self, other: Point) -> Int {
 // A place in fractions of a meter, such as a turning point.
 pub data Position { x: Fraction, y: Fraction }
 
+pub fn Point.position(self) -> Position {
+  Position { x: Fraction.whole(@x), y: Fraction.whole(@y) }
+}
+
 pub Position is Shown {
   fn text(self) -> Text { "({@x}, {@y})" }
 }
