@@ -17,7 +17,7 @@ data Options {
   map: Table?,             // print a CSV table with shapes in WKT, in place of the report
 } where map is none or not exact, "--map can't be used with --exact"
 
-type Table = stretches
+type Table = stretches | waters
 
 type Edges = (Coordinate, Coordinate, Coordinate, Coordinate)
   where it.0 < it.2 and it.1 < it.3, "needs WEST below EAST, and SOUTH below NORTH"
@@ -41,6 +41,7 @@ fn write_answer(options: Options) -> Text {
   match options.map {
     none => Report { coasts, area, shows_exact: options.exact }.write(division, influence)
     some(:stretches) => tables.stretches_table(division, influence)
+    some(:waters) => tables.waters_table(coasts, division, influence)
   }
 }
 

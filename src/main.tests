@@ -379,24 +379,153 @@ test "a table's field is quoted only if it holds a comma or a quote mark" with s
 
 test "--map needs a table's name, and can't be used with --exact" with scenarios {
   with_tool(() => {
-    for word in ["lines", "Stretches", "stretch", "''"] {
+    for word in ["lines", "Stretches", "stretch", "water", "''"] {
       expect run_command("wedge.csv --area 0 0 1 1 --map {word}")
-        == refused(2, "--map has to be one of stretches (see --help)")
+        == refused(2, "--map has to be one of stretches, waters (see --help)")
     }
 
     expect run_command("wedge.csv --area 0 0 1 1 --map")
       == refused(2, "--map needs a value after it: TABLE (see --help)")
-    expect run_command("wedge.csv --area 0 0 1 1 --map stretches --exact")
-      == refused(2, "--map can't be used with --exact (see --help)")
+    for options in ["--map stretches --exact", "--map waters --exact", "--exact --map waters"] {
+      expect run_command("wedge.csv --area 0 0 1 1 {options}")
+        == refused(2, "--map can't be used with --exact (see --help)")
+    }
   })
 }
 
 test "a table is refused for the same reasons as the report" with scenarios {
-  command = "- --area 0 0 9 9 --map stretches"
+  command = "- --area 0 0 9 9 --map {each("stretches", "waters")}"
   with_tool(() => {
     expect run_command("{command} --ignore Cow", input: wedge)
       == refused(1, "no islet is named Cow")
     expect run_command(command, input: wedge + "E,Isle,d,0,0\n")
       == refused(1, "both groups have a point at (0, 0), on line 5")
+  })
+}
+
+test "the table of waters has both groups, with and without the islet, and what moves"
+    with scenarios {
+  expected = """
+    shows,group,km2,wkt
+    all,Westray,1210.311264,"MULTIPOLYGON (((0.000 0.000, 18982.759 0.000, 18323.529 9558.824, 24420.474 20814.721, 20346.890 31813.397, 21403.226 40000.000, 0.000 40000.000, 0.000 0.000)), ((39396.040 18861.386, 46968.750 5781.250, 65140.777 16684.466, 51133.721 34511.628, 39396.040 18861.386)))"
+    all,Eastmark,1589.688736,"MULTIPOLYGON (((18323.529 9558.824, 18982.759 0.000, 70000.000 0.000, 70000.000 40000.000, 21403.226 40000.000, 20346.890 31813.397, 24420.474 20814.721, 18323.529 9558.824), (39396.040 18861.386, 51133.721 34511.628, 65140.777 16684.466, 46968.750 5781.250, 39396.040 18861.386)))"
+    without,Westray,835.949847,"MULTIPOLYGON (((0.000 0.000, 18982.759 0.000, 18323.529 9558.824, 24420.474 20814.721, 20346.890 31813.397, 21403.226 40000.000, 0.000 40000.000, 0.000 0.000)))"
+    without,Eastmark,1964.050153,"MULTIPOLYGON (((18323.529 9558.824, 18982.759 0.000, 70000.000 0.000, 70000.000 40000.000, 21403.226 40000.000, 20346.890 31813.397, 24420.474 20814.721, 18323.529 9558.824)))"
+    moved,Westray,374.361417,"MULTIPOLYGON (((39396.040 18861.386, 46968.750 5781.250, 65140.777 16684.466, 51133.721 34511.628, 39396.040 18861.386)))"
+
+    """
+  with_tool(() => {
+    expect run_command("strait.csv --area 0 0 70000 40000 --ignore 'Lone Rock' --map waters")
+      == CommandResult { stdout: expected }
+  })
+}
+
+test "waters that meet at a point are two polygons, and a group's name may need quotes"
+    with scenarios {
+  input = """
+    group,islet,point,x,y
+    "West, Outer",Holm,a,1000,1000
+    "West, Outer",Calf,b,3000,3000
+    "East ""Banks""\",Stack,c,3000,1000
+    "East ""Banks""\",Spit,d,1000,3000
+
+    """
+  expected = """
+    shows,group,km2,wkt
+    all,"West, Outer",8.000000,"MULTIPOLYGON (((0.000 0.000, 2000.000 0.000, 2000.000 2000.000, 0.000 2000.000, 0.000 0.000)), ((2000.000 2000.000, 4000.000 2000.000, 4000.000 4000.000, 2000.000 4000.000, 2000.000 2000.000)))"
+    all,"East ""Banks""\",8.000000,"MULTIPOLYGON (((0.000 2000.000, 2000.000 2000.000, 2000.000 4000.000, 0.000 4000.000, 0.000 2000.000)), ((2000.000 0.000, 4000.000 0.000, 4000.000 2000.000, 2000.000 2000.000, 2000.000 0.000)))"
+
+    """
+  with_tool(() => {
+    expect run_command("- --area 0 0 4000 4000 --map waters", input)
+      == CommandResult { stdout: expected }
+  })
+}
+
+test "a hole may touch the outer ring, and a group may be left with no waters" with scenarios {
+  input = """
+    group,islet,point,x,y
+    West,Rock,top,0,0
+    East,Reef,a,2000,2000
+    East,Reef,b,-2000,2000
+    East,Reef,c,-2000,-2000
+    East,Reef,d,2000,-2000
+
+    """
+  expected = """
+    shows,group,km2,wkt
+    all,West,8.000000,"MULTIPOLYGON (((-2000.000 0.000, 0.000 -2000.000, 2000.000 0.000, 0.000 2000.000, -2000.000 0.000)))"
+    all,East,22.000000,"MULTIPOLYGON (((-2000.000 -3000.000, 3000.000 -3000.000, 3000.000 3000.000, -2000.000 3000.000, -2000.000 0.000, -2000.000 -3000.000), (-2000.000 0.000, 0.000 2000.000, 2000.000 0.000, 0.000 -2000.000, -2000.000 0.000)))"
+    without,West,0.000000,MULTIPOLYGON EMPTY
+    without,East,30.000000,"MULTIPOLYGON (((-2000.000 -3000.000, 3000.000 -3000.000, 3000.000 3000.000, -2000.000 3000.000, -2000.000 -3000.000)))"
+    moved,West,8.000000,"MULTIPOLYGON (((-2000.000 0.000, 0.000 -2000.000, 2000.000 0.000, 0.000 2000.000, -2000.000 0.000)))"
+
+    """
+  with_tool(() => {
+    expect run_command("- --area -2000 -3000 3000 3000 --ignore Rock --map waters", input)
+      == CommandResult { stdout: expected }
+  })
+}
+
+test "waters inside a hole are a polygon of their own" with scenarios {
+  input = """
+    group,islet,point,x,y
+    West,Atoll,e,2000,0
+    West,Atoll,n,0,2000
+    West,Atoll,w,-2000,0
+    West,Atoll,s,0,-2000
+    West,Holm,head,-20000,0
+    East,Core,top,0,0
+    East,Reef,e,6000,0
+    East,Reef,n,0,6000
+    East,Reef,w,-6000,0
+    East,Reef,s,0,-6000
+
+    """
+  expected = """
+    shows,group,km2,wkt
+    all,West,80.000000,"MULTIPOLYGON (((-15000.000 -5000.000, -13000.000 -5000.000, -13000.000 5000.000, -15000.000 5000.000, -15000.000 -5000.000)), ((-4000.000 -4000.000, 4000.000 -4000.000, 4000.000 4000.000, -4000.000 4000.000, -4000.000 -4000.000), (-1000.000 -1000.000, -1000.000 1000.000, 1000.000 1000.000, 1000.000 -1000.000, -1000.000 -1000.000)))"
+    all,East,120.000000,"MULTIPOLYGON (((-13000.000 -5000.000, 5000.000 -5000.000, 5000.000 5000.000, -13000.000 5000.000, -13000.000 -5000.000), (-4000.000 -4000.000, -4000.000 4000.000, 4000.000 4000.000, 4000.000 -4000.000, -4000.000 -4000.000)), ((-1000.000 -1000.000, 1000.000 -1000.000, 1000.000 1000.000, -1000.000 1000.000, -1000.000 -1000.000)))"
+    without,West,20.000000,"MULTIPOLYGON (((-15000.000 -5000.000, -13000.000 -5000.000, -13000.000 5000.000, -15000.000 5000.000, -15000.000 -5000.000)))"
+    without,East,180.000000,"MULTIPOLYGON (((-13000.000 -5000.000, 5000.000 -5000.000, 5000.000 5000.000, -13000.000 5000.000, -13000.000 -5000.000)))"
+    moved,West,60.000000,"MULTIPOLYGON (((-4000.000 -4000.000, 4000.000 -4000.000, 4000.000 4000.000, -4000.000 4000.000, -4000.000 -4000.000), (-1000.000 -1000.000, -1000.000 1000.000, 1000.000 1000.000, 1000.000 -1000.000, -1000.000 -1000.000)))"
+
+    """
+  with_tool(() => {
+    expect run_command("- --area -15000 -5000 5000 5000 --ignore Atoll --map waters", input)
+      == CommandResult { stdout: expected }
+  })
+}
+
+test "a line along the edge adds no spike, and nothing moves where the lines are the same"
+    with scenarios {
+  input = """
+    group,islet,point,x,y
+    West,Holm,head,0,0
+    West,Calf,light,-5000,0
+    East,Spit,tip,2000,0
+
+    """
+  expected = """
+    shows,group,km2,wkt
+    all,West,0.000000,MULTIPOLYGON EMPTY
+    all,East,4.000000,"MULTIPOLYGON (((1000.000 -1000.000, 3000.000 -1000.000, 3000.000 1000.000, 1000.000 1000.000, 1000.000 -1000.000)))"
+    without,West,0.000000,MULTIPOLYGON EMPTY
+    without,East,4.000000,"MULTIPOLYGON (((1000.000 -1000.000, 3000.000 -1000.000, 3000.000 1000.000, 1000.000 1000.000, 1000.000 -1000.000)))"
+    moved,West,0.000000,MULTIPOLYGON EMPTY
+
+    """
+  with_tool(() => {
+    expect run_command("- --area 1000 -1000 3000 1000 --ignore Calf --map waters", input)
+      == CommandResult { stdout: expected }
+  })
+}
+
+test "rounding drops no point of a shape, though it may flatten it" with scenarios {
+  // W has a triangle that's 0.1875 mm wide.
+  input = "group,islet,point,x,y\nW,A,a,-4000,0\nE,B,b,4000,1\n"
+  with_tool(() => {
+    expect run_command("- --area 0 -1 9 9 --map waters", input).stdout.lines()[1]
+      == `all,W,0.000000,"MULTIPOLYGON (((0.000 -1.000, 0.000 -1.000, 0.000 0.500, 0.000 -1.000)))"`
   })
 }

@@ -8,7 +8,7 @@ import ./plane { Group, Point, Position, Rectangle }
 import ./survey { Survey }
 
 // Each is exact to one unit: a square meter, a millimeter, and a hundredth of a percent.
-type SquareKilometers = Decimal(6)
+pub type SquareKilometers = Decimal(6)
 pub type Meters = Decimal(3)
 type Percent = Decimal(2)
 

@@ -3,8 +3,10 @@ import csv
 import ./analysis { Division, Influence }
 import ./halfway { Stretch }
 import ./lines
-import ./plane { Position }
-import ./report { meters, names_at }
+import ./plane { Group, Position }
+import ./report { SquareKilometers, meters, names_at }
+import ./shapes { Polygon, Shape }
+import ./survey { Survey }
 
 // A stretch, the report's number for its line, and its own number in that line.
 data StretchRow { line: Int, number: Int, stretch: Stretch }
@@ -48,6 +50,42 @@ fn stretch_rows(division: Division) -> List<StretchRow> {
   }
 
   rows
+}
+
+pub fn waters_table(coasts: Survey, division: Division, influence: Influence?) -> Text {
+  var sheet = new_sheet(["shows", "group", "km2", "wkt"])
+  add_groups(edit sheet, "all", coasts, division)
+  if influence is some(change) {
+    add_groups(edit sheet, "without", coasts, change.without)
+    loser = coasts.name_of(change.islet.group)
+    sheet.write_row(
+      waters_row("moved", loser, change.moved.round(), shapes.moved(division, change))
+    )
+  }
+
+  sheet.take_text()
+}
+
+fn add_groups(edit sheet: csv.Writer, shows: Str, coasts: Survey, division: Division) {
+  square_meters = division.shares.in_parts(division.area.square_meters(), division.area)
+  for index, group in Group.all {
+    shape = shapes.of_group(group, division)
+    sheet.write_row(waters_row(shows, coasts.name_of(group), square_meters[index], shape))
+  }
+}
+
+fn waters_row(shows: Str, group: Str, square_meters: Int, shape: Shape) -> List<Text> {
+  [shows, group, "{SquareKilometers.units(square_meters)}", shape_text(shape)]
+}
+
+fn shape_text(shape: Shape) -> Text {
+  if shape.is_empty() { return "MULTIPOLYGON EMPTY" }
+  "MULTIPOLYGON ({shape.map(polygon_text).join(", ")})"
+}
+
+fn polygon_text(polygon: Polygon<Position>) -> Text {
+  rings = [polygon.outer] + polygon.holes
+  "({rings.map(ring => path_text(ring + [ring[0]])).join(", ")})"
 }
 
 fn new_sheet(headings: [Text]) -> csv.Writer {
