@@ -1,7 +1,9 @@
-// Reads a printed report, and checks each of its rows against the model. It rounds and writes
-// numbers by itself, so that it shares none of that with src/report.stet.
+// Reads a printed report, and checks each of its rows against the model. It also says what the
+// map's tables have to hold. It rounds and writes numbers by itself, so that it shares none of that
+// with src/report.stet.
 import ./fraction { Fraction }
 import ./model
+import ./mosaic
 import ./plane { Group, Point, Position, Rectangle, Site }
 import ./survey { CoastalPoint, Islet }
 
@@ -21,8 +23,7 @@ pub fn Audit.check_report(self, printed: Str, ignored: Islet) {
   expect blocks.remove(0) == @summary()
   @check_division("", edit blocks)
 
-  kept = @points.filter(point => (point.group, point.islet) != (ignored.group, ignored.name))
-  without = Audit { ..self, points: kept }
+  without = @without(ignored)
   without.check_division(" without {ignored.name}", edit blocks)
 
   gainer = ignored.group.other()
@@ -32,6 +33,11 @@ pub fn Audit.check_report(self, printed: Str, ignored: Islet) {
   change.add(" to {group_name(gainer)}\n")
   if @is_exact { change.add("  Exactly {fraction_text(moved)} m²\n") }
   expect blocks == [change]
+}
+
+fn Audit.without(self, ignored: Islet) -> Audit {
+  kept = @points.filter(point => (point.group, point.islet) != (ignored.group, ignored.name))
+  Audit { ..self, points: kept }
 }
 
 fn Audit.sites(self) -> List<Site> {
@@ -142,8 +148,11 @@ fn Audit.area_rows(self, suffix: Str) -> List<Text> {
 fn turning_point(place: Position) -> Text {
   exact = "  ({fraction_text(place.x)}, {fraction_text(place.y)})"
   if not exact.contains("/") { return exact }
-  decimals = [place.x, place.y].map(meters => decimal(nearest(meters.mul(Fraction.whole(1000))), 3))
-  "{exact}, about ({decimals.join(", ")})"
+  "{exact}, about ({three_decimals(place.x)}, {three_decimals(place.y)})"
+}
+
+fn three_decimals(meters: Fraction) -> Text {
+  decimal(nearest(meters.mul(Fraction.whole(1000))), 3)
 }
 
 fn fraction_text(value: Fraction) -> Text {
@@ -192,4 +201,37 @@ fn copied(row: Str) -> Text {
   pair.split_text(", ")
     .map(part => if part.contains(".") { "{part}" } else { "{part}.000" })
     .join(" ")
+}
+
+pub fn Audit.waters_table(self, ignored: Islet) -> Text {
+  without = @without(ignored)
+  (sites, kept) = (@sites(), without.sites())
+  (before, after) = (model.landmarks(sites, @area), model.landmarks(kept, @area))
+  moved = mosaic.polygons(model.moved_tiles(sites, kept, @area), before.union(after))
+  "shows,group,km2,wkt\n"
+    + @group_rows("all", before)
+    + without.group_rows("without", after)
+    + waters_row("moved", ignored.group, nearest(mosaic.area_of(moved)), moved)
+}
+
+fn Audit.group_rows(self, shows: Str, landmarks: Set<Position>) -> Text {
+  first = mosaic.polygons(model.tiles_of(:first, @sites(), @area), landmarks)
+  second = mosaic.polygons(model.tiles_of(:second, @sites(), @area), landmarks)
+  rounded = nearest(mosaic.area_of(first))
+  waters_row(shows, :first, rounded, first) + waters_row(shows, :second, @whole() - rounded, second)
+}
+
+fn waters_row(shows: Str, group: Group, square_meters: Int, polygons: [List<mosaic.Ring>]) -> Text {
+  parts = polygons.map(rings => "({rings.map(ring_text).join(", ")})")
+  shape = if parts.is_empty() {
+    "MULTIPOLYGON EMPTY"
+  } else {
+    "\"MULTIPOLYGON ({parts.join(", ")})\""
+  }
+
+  "{shows},{group_name(group)},{decimal(square_meters, 6)},{shape}\n"
+}
+
+fn ring_text(ring: mosaic.Ring) -> Text {
+  "({ring.map(place => "{three_decimals(place.x)} {three_decimals(place.y)}").join(", ")})"
 }

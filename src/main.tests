@@ -164,7 +164,10 @@ fn audit_report(sites: [Site], area: Rectangle, choice: Int, is_exact: Bool) {
     outcome = run_command(if is_exact { "{command} --exact" } else { command }, input)
     expect outcome.exit_code == 0 and outcome.stderr == ""
     ignored = Islet { group: chosen.group, name: chosen.islet }
-    Audit { points, area, is_exact }.check_report(outcome.stdout, ignored)
+    asked = Audit { points, area, is_exact }
+    asked.check_report(outcome.stdout, ignored)
+    expect run_command("{command} --map waters", input)
+      == CommandResult { stdout: asked.waters_table(ignored) }
     expect run_command("{command} --map stretches", input)
       == CommandResult { stdout: audit.stretches_table(outcome.stdout) }
   })

@@ -76,6 +76,53 @@ pub fn area_of(group: Group, sites: [Site], area: Rectangle) -> Fraction {
   twice.mul(Fraction(1, 2))
 }
 
+// The edges of a convex piece of water, counterclockwise but in no particular order.
+pub type Tile = Set<(Position, Position)>
+
+// None if the polygon has no area.
+fn tile(sides: [HalfPlane]) -> Tile? {
+  edges = Set.of(sides.filter_map(side => edge(side, sides)))
+  if edges.size < 3 { none } else { edges }
+}
+
+pub fn tiles_of(group: Group, sites: [Site], area: Rectangle) -> List<Tile> {
+  sites.filter(site => site.group == group).filter_map(own => tile(waters(own.at, sites, area)))
+}
+
+// The waters that were an ignored point's, and that the other group's points then have.
+pub fn moved_tiles(sites: [Site], kept: [Site], area: Rectangle) -> List<Tile> {
+  var tiles = List<Tile>(), gained = List<List<HalfPlane>>()
+  lost = sites.filter(site => not kept.has(site))
+  for site in kept.filter(site => lost.any(gone => gone.group != site.group)) {
+    gained.push(needed(waters(site.at, kept, area)) else continue)
+  }
+
+  for site in lost {
+    had = needed(waters(site.at, sites, area)) else continue
+    tiles.append(gained.filter_map(sides => tile(had + sides)))
+  }
+
+  tiles
+}
+
+// The sides that a polygon has an edge on, if it has any area.
+fn needed(sides: [HalfPlane]) -> List<HalfPlane>? {
+  if tile(sides) is none { none } else { sides.filter(side => edge(side, sides) is not none) }
+}
+
+// The turning points and the area's corners.
+pub fn landmarks(sites: [Site], area: Rectangle) -> Set<Position> {
+  var places = Set<Position>()
+  for (_, _, start, end) in stretches(sites, area) { places.extend([start, end]) }
+  for x in [area.west, area.east] {
+    for y in [area.south, area.north] {
+      places.add(Position { x: Fraction.whole(x), y: Fraction.whole(y) })
+    }
+  }
+
+  places
+}
+
 // Whose waters share an edge with each point's, and whose reach outside the study area. This
 // doesn't depend on the points' groups.
 pub data Chart { neighbors: Map<Point, List<Point>>, reaching_out: List<Point> }

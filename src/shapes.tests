@@ -1,4 +1,7 @@
-import ./maps { rectangle, sites_of, survey_of }
+import random
+import ./maps { Lagoon, Sketch, rectangle, sites_of, survey_of }
+import ./model
+import ./mosaic
 import ./plane { Rectangle, Site }
 
 // Each polygon's rings, with a slash before each hole.
@@ -75,4 +78,68 @@ test "the waters that change sides are in two parts where the old line touches t
   rocks = sites_of([(0, 5), (0, -5)], [])
   expect moved_without(rocks, sites_of([(-5, 0)], [(5, 0)]), rectangle(-2, -2, 2, 2))
     == ["0,-2 2,-2 0,0", "0,0 2,2 0,2"]
+}
+
+fn closed_rings(shape: Shape) -> List<List<mosaic.Ring>> {
+  shape.map(polygon => ([polygon.outer] + polygon.holes).map(ring => ring + [ring[0]]))
+}
+
+// Before rounding, each shape is the model's and has the report's area. The seed picks the points
+// that are ignored.
+fn check_against_model(sites: [Site], area: Rectangle, seed: u64) {
+  var rng = random.new(seed)
+  chosen = rng.choice(sites) else return
+  rocks = sites.filter(site => site == chosen or (site.group == chosen.group and rng.below(2) == 0))
+  coasts = survey_of(sites, rocks) else return
+
+  division = analysis.divide(coasts, area)
+  landmarks = model.landmarks(sites, area)
+  for group in Group.all {
+    found = closed_rings(of_group(group, division))
+    expect found == mosaic.polygons(model.tiles_of(group, sites, area), landmarks)
+    expect mosaic.area_of(found) == division.shares.of(group)
+  }
+
+  influence = analysis.influence(coasts.find_islet("Rock"), coasts, area, division.shares)
+  kept = sites.filter(site => not rocks.has(site))
+  found = closed_rings(moved(division, influence))
+  of_both = landmarks.union(model.landmarks(kept, area))
+  expect found == mosaic.polygons(model.moved_tiles(sites, kept, area), of_both)
+  expect mosaic.area_of(found) == influence.moved
+}
+
+test "the shapes match the model's" (sketch: Sketch, seed: u64) {
+  check_against_model(sketch.sites(), sketch.area(), seed)
+}
+
+test "the shapes match the model's where there are loops" (lagoon: Lagoon, seed: u64) {
+  check_against_model(lagoon.sites(), lagoon.area(), seed)
+}
+
+fn shared_out(sites: [Site], seed: u64) -> List<Site> {
+  var rng = random.new(seed)
+  sites.map(site => Site { ..site, group: Group.all[rng.below(2)] })
+}
+
+test "the shapes match the model's on a full grid, where rings often touch" (
+  seed: u64,
+  is_cropped: Bool,
+) {
+  area = if is_cropped { rectangle(1, 1, 7, 8) } else { rectangle(-1, -1, 9, 9) }
+  check_against_model(shared_out(maps.grid([Group.first; 25], width: 5), seed), area, seed)
+}
+
+test "the shapes match the model's where twelve points tie, inside the area or on its edge" (
+  seed: u64,
+  is_on_west_edge: Bool,
+  is_on_south_edge: Bool,
+) {
+  var sites = List<Site>()
+  for (x, y) in [(5, 0), (4, 3), (3, 4), (7, 7)] {
+    sites.append(sites_of([(x, y), (-y, x), (-x, -y), (y, -x)], []))
+  }
+
+  area =
+    rectangle(if is_on_west_edge { 0 } else { -9 }, if is_on_south_edge { 0 } else { -9 }, 9, 9)
+  check_against_model(shared_out(sites, seed), area, seed)
 }
