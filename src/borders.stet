@@ -2,6 +2,7 @@
 import ./analysis { Division }
 import ./bisector { Pair }
 import ./halfway { Stretch }
+import ./lines { Line }
 import ./meaning { Place }
 import ./plane { Group, Point, Position, Rectangle }
 
@@ -77,8 +78,23 @@ pub fn around(group: Group, division: Division) -> List<Border> {
   rim + if group is :first { dividers } else { dividers.map(border => border.reversed()) }
 }
 
+pub spec fn is_corner(place: Position, area: Rectangle) -> Bool {
+  (place.x.is_exactly(area.west) or place.x.is_exactly(area.east))
+    and (place.y.is_exactly(area.south) or place.y.is_exactly(area.north))
+}
+
+pub spec fn is_turning_point(place: Position, traced: [Line]) -> Bool {
+  any line in traced {
+    any stretch in line.stretches { place == stretch.start or place == stretch.end }
+  }
+}
+
 // The turning points and the area's corners, with repeats. Every border starts and ends at one.
 pub fn landmarks(division: Division) -> List<Position> {
+  claim every place in result {
+    is_corner(place, division.area) or is_turning_point(place, division.lines)
+  }
+
   var places = edges_of(division.area).map(edge => edge.start)
   for line in division.lines {
     places.push(line.start())

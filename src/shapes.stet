@@ -10,13 +10,35 @@ pub data Polygon<T> { outer: List<T>, holes: List<List<T>> }
 
 pub type Shape = List<Polygon<Position>>
 
+pub spec fn has_no_repeat<T: Exact>(ring: [T]) -> Bool {
+  every j in 0..ring.size {
+    every i in 0..j { ring[i] != ring[j] }
+  }
+}
+
+// No ring passes through a place twice, and each lists only these places.
+pub spec fn is_drawn_through(shape: [Polygon<Position>], places: [Position]) -> Bool {
+  every polygon in shape {
+    is_ring_through(polygon.outer, places)
+      and every hole in polygon.holes { is_ring_through(hole, places) }
+  }
+}
+
+pub spec fn is_ring_through(ring: [Position], places: [Position]) -> Bool {
+  has_no_repeat(ring) and every place in ring { places.has(place) }
+}
+
 pub fn of_group(group: Group, division: Division) -> Shape {
+  claim is_drawn_through(result, borders.landmarks(division))
+
   enclosed_by(borders.around(group, division), borders.landmarks(division))
 }
 
 // The waters that change sides. Ignoring an islet gains its group nothing, so what the group keeps
 // lies within what it had, and can be cut out of that.
 pub fn moved(before: Division, influence: Influence) -> Shape {
+  claim is_drawn_through(result, borders.landmarks(before) + borders.landmarks(influence.without))
+
   had = borders.around(influence.islet.group, before)
   kept = borders.around(influence.islet.group, influence.without)
   enclosed_by(
@@ -26,19 +48,43 @@ pub fn moved(before: Division, influence: Influence) -> Shape {
 }
 
 fn enclosed_by(boundary: [Border], landmarks: [Position]) -> Shape {
-  // Once the places are sorted, their indexes compare as they do.
-  var places = Set.of(landmarks).keys()
-  places.sort_with((a, b) => a.is_before(b))
+  claim is_drawn_through(result, landmarks)
 
-  var polygons = bodies.find(boundary, places).map(polygon_of)
-  polygons.sort_with((a, b) => a.outer < b.outer)
-  polygons.map(polygon => Polygon {
-    outer: polygon.outer.map(index => places[index]),
-    holes: polygon.holes.map(hole => hole.map(index => places[index])),
+  places = from_west_to_east(landmarks)
+  polygons_of(bodies.find(boundary, places)).map(polygon => Polygon {
+    outer: located(polygon.outer, places),
+    holes: polygon.holes.map(hole => located(hole, places)),
   })
 }
 
+// Once the places are sorted, their indexes compare as they do.
+fn from_west_to_east(landmarks: [Position]) -> List<Position> {
+  claim has_no_repeat(result) and every place in result { landmarks.has(place) }
+
+  var places = Set.of(landmarks).keys()
+  places.sort_with((a, b) => a.is_before(b))
+  places
+}
+
+fn polygons_of(found: [Body]) -> List<Polygon<Int>> {
+  claim every polygon in result {
+    has_no_repeat(polygon.outer) and every hole in polygon.holes { has_no_repeat(hole) }
+  }
+
+  var polygons = found.map(body => polygon_of(body))
+  polygons.sort_with((a, b) => a.outer < b.outer)
+  polygons
+}
+
+fn located(ring: [Int], places: [Position]) -> List<Position> {
+  claim if has_no_repeat(ring) and has_no_repeat(places) { is_ring_through(result, places) }
+
+  ring.map(index => places[index])
+}
+
 fn polygon_of(body: Body) -> Polygon<Int> {
+  claim has_no_repeat(result.outer) and every hole in result.holes { has_no_repeat(hole) }
+
   var rings = rings_of(body.links).sorted()
   first = body.links[0]
   outer = rings.find_where(ring => ring[0] == first.from and ring[1] == first.to)
@@ -51,21 +97,20 @@ fn polygon_of(body: Body) -> Polygon<Int> {
 // touch, the way on makes no difference: if the links made rings in two ways, they'd cut the body
 // in two.
 fn rings_of(links: [Link]) -> List<List<Int>> {
+  claim every ring in result { has_no_repeat(ring) }
+
   var exits = Map<Int, List<Int>>(), rings = List<List<Int>>()
   for link in links { exits.get_or_insert(link.from, []).push(link.to) }
   for link in links {
     var path = List<Int>(), passed = Set<Int>(), place = link.from
     while exits[place].pop() is some(next) {
+      invariant has_no_repeat(path) and every index: Int { passed.has(index) == path.has(index) }
+      invariant not path.has(place)
+      invariant every ring in rings { has_no_repeat(ring) }
+
       path.push(place)
       passed.add(place)
-      if passed.has(next) {
-        ring = path.split_off(
-          path.find_last_where(each => each == next) else panic("the path passed here")
-        )
-        for each in ring { _ = passed.swap_remove(each) }
-        rings.push(from_the_west(ring))
-      }
-
+      if passed.has(next) { rings.push(cut_ring(edit path, edit passed, next)) }
       place = next
     }
 
@@ -75,7 +120,28 @@ fn rings_of(links: [Link]) -> List<List<Int>> {
   rings
 }
 
+// Removes the end of the path, from where it passed `place`.
+fn cut_ring(edit path: List<Int>, edit passed: Set<Int>, place: Int) -> List<Int> {
+  proved require has_no_repeat(path), every index: Int { passed.has(index) == path.has(index) }
+  claim has_no_repeat(path) and every index: Int { passed.has(index) == path.has(index) }
+  claim has_no_repeat(result) and not path.has(place)
+
+  from = path.find_last_where(index => index == place) else panic("the path passed here")
+  ring = path.split_off(from)
+  for count, gone in ring {
+    invariant every index: Int {
+      passed.has(index) == (path.has(index) or ring[count..].has(index))
+    }
+
+    _ = passed.swap_remove(gone)
+  }
+
+  from_the_west(ring)
+}
+
 fn from_the_west(ring: [Int]) -> List<Int> {
+  claim if has_no_repeat(ring) { has_no_repeat(result) }
+
   west = ring.find_min_by(index => index) else panic("a ring has a place")
   ring[west..] + ring[..west]
 }
