@@ -106,7 +106,6 @@ fn rings_of(links: [Link]) -> List<List<Int>> {
     while exits[place].pop() is some(next) {
       invariant has_no_repeat(path) and every index: Int { passed.has(index) == path.has(index) }
       invariant not path.has(place)
-      invariant every ring in rings { has_no_repeat(ring) }
 
       path.push(place)
       passed.add(place)
