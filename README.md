@@ -1,6 +1,6 @@
 # halfway
 
-Traces the line that's equally far from two island groups on a flat map. It gives the turning points as exact fractions, names the coastal points that control each stretch, and measures each group's area and the area that changes sides if one islet is ignored.
+Traces the line that's equally far from two island groups on a flat map. It gives the turning points as exact fractions, names the coastal points that control each stretch, and measures each group's area and the area that changes sides if one islet is ignored. It can also give the line and the waters as tables for a mapping program.
 
 ## Running it
 
@@ -24,6 +24,7 @@ No other slip in spelling is guessed at. A misspelled name makes an islet of its
 | `--area WEST SOUTH EAST NORTH` | The study area's edges. This is required. |
 | `--ignore ISLET` | Adds the line without that islet, and the area that changes sides. If both groups have an islet of that name, write `GROUP/ISLET`. |
 | `--exact` | Also gives each area as a fraction, which may be thousands of digits long. |
+| `--map stretches`, `--map waters` | Prints a table for a mapping program in place of the report. This can't be used with `--exact`. |
 
 The report for the command above includes:
 
@@ -35,9 +36,27 @@ The report for the command above includes:
     Area that changes sides if Lone Rock is ignored
       374.361417 km², from Westray to Eastmark
 
-It exits with 1 if the points or the islet are refused, with 2 for a wrong option or a file that can't be read, and with 3 if the report couldn't be written.
+It exits with 1 if the points or the islet are refused, with 2 for a wrong option or a file that can't be read, and with 3 if the report or table couldn't be written.
 
 A million points along ordinary coasts take about 4 seconds. Very long lines and masses of near ties are slower: lines with 90,000 stretches in all took 30 seconds, and with 220,000 took 90. 50,000 points in one straight row took 17.
+
+## Putting it on a map
+
+Both tables are CSV, with shapes in WKT. Their coordinates are the file's meters, with three decimals. A table doesn't say which projection those are in, so you pick the map's projection when you load it.
+
+`--map stretches` has a row for each stretch, in the report's order and direction. `line` is the report's number, and `left` and `right` are the first and second group's controlling points. `shows` is `all`, or `without` for the line without the ignored islet.
+
+    shows,line,stretch,left,right,wkt
+    all,1,1,Holm/South Ness,Long Isle/Spit,"LINESTRING (18982.759 0.000, 18323.529 9558.824)"
+
+`--map waters` has an `all` row for each group. With `--ignore`, two `without` rows follow, and then a `moved` row: the waters that change sides, under the group that loses them. `km2` is the report's figure.
+
+    shows,group,km2,wkt
+    all,West,8.000000,"MULTIPOLYGON (((-2000.000 0.000, 0.000 -2000.000, 2000.000 0.000, 0.000 2000.000, -2000.000 0.000)))"
+
+Each connected body of water is one polygon, and a shape has just one form, so runs can be compared as text. NOTES.md has the rules. The form is decided on exact values. Rounding comes last and drops no point, so a part that's narrower than a few millimeters may flatten or cross itself.
+
+The stretches take as long as the report. The waters add about 2 seconds for every 100,000 stretches: a million points with 5,000 loops took about 4 seconds either way, and a small grid with 5,600 loops took 0.9 in place of 0.5.
 
 ## What's proved
 
@@ -50,16 +69,19 @@ For any points that were read and any study area, whenever the computation finis
 - **Areas.** Each group's area is exactly the sum that Green's theorem gives for its side of the line: a trapezoid for each stretch, and its part of the area's edge. That this sum is the size of the group's waters is only tested.
 - **Rounding.** Each group's area and percentage is within half a unit of the exact value, in its last digit, and the rounded values still add up.
 - **Ignoring an islet** removes its points and no others. No place goes over to its group, and none leaves the other. The area that changes sides is exactly what the one group loses and what the other gains.
+- **The table of stretches** has a row for each stretch of the lines, just once, under its line's number and its own. Their order and their text are only tested.
+- **The shapes' rings** pass through no point twice before rounding, and list only turning points and the study area's corners. That they outline the right waters is only tested.
 
-The main claims are in src/survey.stet and src/analysis.stet, in the terms of src/names.stet, src/meaning.stet, src/halfway.stet, src/lines.stet and src/waters.stet. They start from the list of named points, and stop before the report is put into words. That the file's rows all become points, each in the right group and on the right islet, is only tested.
+The main claims are in src/survey.stet and src/analysis.stet, in the terms of src/names.stet, src/meaning.stet, src/halfway.stet, src/lines.stet and src/waters.stet. Those on the map's tables are in src/tables.stet and src/shapes.stet. They all start from the list of named points, and stop before the report or table is put into words. That the file's rows all become points, each in the right group and on the right islet, is only tested.
 
 ## What's checked on every run
 
-If one of these fails, the tool has a bug. It prints no report, and exits with 101.
+If one of these fails, the tool has a bug. It prints no report or table, and exits with 101.
 
 - Each stretch starts where the one before it ends, and each line closes or runs from edge to edge.
 - The groups' sums, which start from opposite corners and use different edges, add up to exactly the study area.
 - Neither group's area is negative, and nor is the area that changes sides.
+- For `--map waters`, each shape's boundary closes up into rings, and each part of it has the shape's waters on just one side.
 - No arithmetic overflows.
 
 ## What's only tested
@@ -69,5 +91,7 @@ These are compared with a slow model that builds every point's polygon, on gener
 - The size of each area, and of the area that changes sides.
 - That each isolated islet gets a loop of its own, even where lines cross, and which group is said to be inside.
 - Every row of the printed report: the lines' order, the turning points and their decimals, the controlling points' names, and the rounded areas.
+- That before rounding each shape covers exactly the waters that its row names, has exactly the report's area, and is in its one form. So that the groups' shapes fill the study area and don't overlap is tested, and not proved.
+- Every row of the two printed tables.
 
 Reading the file and the command line, the refusals, and that fractions are in lowest terms have tests of their own.
