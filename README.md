@@ -56,7 +56,7 @@ Both tables are CSV, with shapes in WKT. Their coordinates are the file's meters
 
 Each connected body of water is one polygon, and a shape has just one form, so runs can be compared as text. NOTES.md has the rules. The form is decided on exact values. Rounding comes last and drops no point, so a part that's narrower than a few millimeters may flatten or cross itself.
 
-The stretches take as long as the report. The waters add about 2 seconds for every 100,000 stretches: a million points with 5,000 loops took about 4 seconds either way, and a small grid with 5,600 loops took 0.9 in place of 0.5.
+The stretches take as long as the report. The waters add about 2 seconds for every 100,000 stretches: a million points with 5,000 loops took about 4 seconds either way, and a small grid with 5,500 loops took 0.9 in place of 0.5.
 
 ## What's proved
 
