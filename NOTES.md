@@ -1,18 +1,20 @@
 # Notes
 
 ## Open questions
-None.
+- Should islets of both groups be ignored in one run, such as the two halves of an island that they share? For now that's refused. A group could then gain area though its own islet is ignored, against rule 5. Waters could also change sides both ways, and the report and the `moved` row have room for just one. To allow it, rule 5 needs new words, and the report and the table need a figure and a shape for each direction.
 
 ## Rules that must always hold
 1. Every turning point is exactly as far from one group as from the other.
 2. The points named for a stretch are the nearest ones all along it.
 3. No part of the line inside the study area is left out, or listed twice without the report saying so. Each line closes or runs from edge to edge, and a closed loop around an isolated islet is never dropped.
 4. The groups' areas add up to the whole study area, both exactly and as printed.
-5. Ignoring an islet never gains its own group any area, and what that group loses the other gains.
+5. Ignoring an islet, or several, never gains their own group any area, and what that group loses the other gains.
 6. The groups share no position. A file in which both list the same one is refused.
 7. No report is printed for a file in which two groups, or two islets of one group, have names that differ only in capitals, whatever the order of its rows.
 8. Before rounding, each shape in `--map waters` covers exactly the waters that its row names, and has exactly the report's area. So the two groups' shapes fill the study area and don't overlap.
 9. Every stretch of the report is in `--map stretches` exactly once.
+10. The line and the areas without the ignored islets are those of a map that has none of their points, and all the others.
+11. The order of the `--ignore` options changes no figure and no shape.
 
 ## Other rules
 - Only the listed points count. The coast between two of them isn't filled in.
@@ -25,13 +27,16 @@ None.
 - Lines can cross where four or more points are equally near. They're then joined so as to close loops. If loops around both groups share a stretch, the first group's loop gets it, and the other loop's stretches go to the lines around it. That loop then comes again in one piece after all the other lines, with its stretches marked as "also listed above".
 - Points of one group may share a position, and are then named together, as in `Calf/b = Holm/d`. An exactly repeated row counts once. One name for two positions on an islet is refused.
 - An island that both groups have points on is one islet of each, and naming one of the two never ignores the other.
-- Ignoring a group's only islet moves all of that group's area, and the report has no second line.
+- Ignoring all of a group's islets moves all of that group's area, and the report has no second line.
+- The headings list the ignored islets in the order given, without their group, as in `Outer, Inner and Middle`. One that's named twice, in either form, counts once, in its first place.
+- The first name in `--ignore` that's unknown or ambiguous is the one refused. Only if there's none are islets of both groups refused, even where no area would change sides. That message names the first islet given of each group.
+- Repeating any option but `--ignore` is a wrong option.
 - Names are tidied, in the file and in `--ignore`, and then matched exactly, including their capitals. So `Rock` in one group and `rock` in the other are two islets, and points named `a` and `A` are two points. Tidying removes any kind of space around a name, leaves one plain space between words, drops soft hyphens and zero-width spaces, and joins each accent to its letter. Names can't be blank or hold control characters.
 - For rule 7, tidied names are compared letter for letter, in any alphabet. `Öja` clashes with `öja`, but not with `Oja`, and `Straße` doesn't clash with `STRASSE`. Greek σ and ς are one letter. Turkish capitals count beside the usual ones, so `I` clashes with both `i` and `ı`, and `İ` with `i`, but `Kır` and `Kir` are two names.
 - Areas are printed to the nearest square meter. The second group gets the rest, so that the two add up. The area that changes sides is rounded from its exact value, and so may differ by a square meter from the difference between the two tables.
 - A table's field is quoted only if it holds a comma or a quote mark. Its coordinates always have three decimals, and are rounded as in the report.
 - `--map stretches` has the report's order, direction and line numbers, and counts each line's stretches from 1. Loops marked "also listed above" have no rows, and with no stretches there's only the heading.
-- `--map waters` has the first group's row before the second's. `moved` comes last, under the ignored islet's group, even if it's empty. `km2` is the report's figure, and not the area of the rounded shape.
+- `--map waters` has the first group's row before the second's. `moved` comes last, under the ignored islets' group, even if it's empty. `km2` is the report's figure, and not the area of the rounded shape.
 - A shape is a MULTIPOLYGON, or `MULTIPOLYGON EMPTY`, and has just one form. This is decided on exact values, and rounding drops no point.
   - Each connected body of water is one polygon: its outer ring, anticlockwise, and then its holes, clockwise. A body inside a hole is a polygon of its own, and so is each of two bodies that meet only at points.
   - No ring passes through a point twice, so a hole that touches another ring at a point is a ring of its own.
