@@ -2,6 +2,7 @@
 
 ## Open questions
 - Should islets of both groups be ignored in one run, such as the two halves of an island that they share? For now that's refused. A group could then gain area though its own islet is ignored, against rule 5. Waters could also change sides both ways, and the report and the `moved` row have room for just one. To allow it, rule 5 needs new words, and the report and the table need a figure and a shape for each direction.
+- Should `--exact --exact` be a wrong option? The ticket on several islets says that repeating any option but `--ignore` "is still" wrong, but this one has always been accepted. It stays so, since that ticket also says that every report with one `--ignore` or none is as before.
 
 ## Rules that must always hold
 1. Every turning point is exactly as far from one group as from the other.
@@ -30,7 +31,7 @@
 - Ignoring all of a group's islets moves all of that group's area, and the report has no second line.
 - The headings list the ignored islets in the order given, without their group, as in `Outer, Inner and Middle`. One that's named twice, in either form, counts once, in its first place.
 - The first name in `--ignore` that's unknown or ambiguous is the one refused. Only if there's none are islets of both groups refused, even where no area would change sides. That message names the first islet given of each group.
-- Repeating any option but `--ignore` is a wrong option.
+- Repeating `--area` or `--map` is a wrong option. A second `--exact` changes nothing.
 - Names are tidied, in the file and in `--ignore`, and then matched exactly, including their capitals. So `Rock` in one group and `rock` in the other are two islets, and points named `a` and `A` are two points. Tidying removes any kind of space around a name, leaves one plain space between words, drops soft hyphens and zero-width spaces, and joins each accent to its letter. Names can't be blank or hold control characters.
 - For rule 7, tidied names are compared letter for letter, in any alphabet. `Öja` clashes with `öja`, but not with `Oja`, and `Straße` doesn't clash with `STRASSE`. Greek σ and ς are one letter. Turkish capitals count beside the usual ones, so `I` clashes with both `i` and `ı`, and `İ` with `i`, but `Kır` and `Kir` are two names.
 - Areas are printed to the nearest square meter. The second group gets the rest, so that the two add up. The area that changes sides is rounded from its exact value, and so may differ by a square meter from the difference between the two tables.

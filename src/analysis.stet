@@ -6,7 +6,7 @@ import ./halfway { Stretch }
 import ./lines { Line }
 import ./meaning { Place }
 import ./plane { Group, Point, Rectangle }
-import ./survey { Islet, Survey }
+import ./survey { Islets, Survey }
 import ./waters
 
 // `lines` has each stretch once, and `overlapping` has the further loops that those stretches make.
@@ -75,24 +75,24 @@ pub fn divide(coasts: Survey, area: Rectangle) -> Division {
   }
 }
 
-// What becomes of the division if an islet is ignored. `moved` is the area that changes sides.
-pub data Influence { islet: Islet, without: Division, moved: Fraction }
+// What becomes of the division if islets are ignored. `moved` is the area that changes sides.
+pub data Influence { islets: Islets, without: Division, moved: Fraction }
   where not moved.numerator.negative
 
-// Ignoring an islet brings its group nearer to no place. So area only changes sides one way, and
+// Ignoring islets brings their group nearer to no place. So area only changes sides one way, and
 // the group's net loss is all of it.
-pub fn influence(islet: Islet, coasts: Survey, area: Rectangle, before: Shares) -> Influence {
+pub fn influence(islets: Islets, coasts: Survey, area: Rectangle, before: Shares) -> Influence {
   proved require before.add_up_to(area)
-  spec loser = islet.group
-  spec gainer = islet.group.other()
-  claim result.islet == islet and result.without == divide(coasts.without(islet), area)
+  spec loser = islets.group
+  spec gainer = islets.group.other()
+  claim result.islets == islets and result.without == divide(coasts.without(islets), area)
 
   // The area that changes sides is both what the one group loses and what the other gains.
   claim before.of(loser).is_sum(result.moved, result.without.shares.of(loser))
   claim result.without.shares.of(gainer).is_sum(result.moved, before.of(gainer))
 
-  without = divide(coasts.without(islet), area)
-  moved = before.of(islet.group).sub(without.shares.of(islet.group))
+  without = divide(coasts.without(islets), area)
+  moved = before.of(islets.group).sub(without.shares.of(islets.group))
   proof fraction.loss_is_gain(
     area.square_meters(),
     moved,
@@ -101,18 +101,18 @@ pub fn influence(islet: Islet, coasts: Survey, area: Rectangle, before: Shares) 
     without.shares.of(loser),
     without.shares.of(gainer),
   )
-  Influence { islet, without, moved }
+  Influence { islets, without, moved }
 }
 
-// No place goes over to an ignored islet's group, and none leaves the other.
-pub proof fn waters_move_one_way(islet: Islet, coasts: Survey, place: Place) {
+// No place goes over to the ignored islets' group, and none leaves the other.
+pub proof fn waters_move_one_way(islets: Islets, coasts: Survey, place: Place) {
   spec all = coasts.sites()
-  spec kept = coasts.without(islet).sites()
-  claim if place.belongs_to(islet.group, kept) { place.belongs_to(islet.group, all) }
-  claim if place.belongs_to(islet.group.other(), all) {
-    place.belongs_to(islet.group.other(), kept)
+  spec kept = coasts.without(islets).sites()
+  claim if place.belongs_to(islets.group, kept) { place.belongs_to(islets.group, all) }
+  claim if place.belongs_to(islets.group.other(), all) {
+    place.belongs_to(islets.group.other(), kept)
   }
 
   prove every site in kept { all.has(site) }
-  prove every site in all { site.group == islet.group or kept.has(site) }
+  prove every site in all { site.group == islets.group or kept.has(site) }
 }

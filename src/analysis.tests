@@ -7,7 +7,7 @@ import ./plane { Group, Site }
 test "ignoring a group's only islet moves all of its area" {
   coasts = Survey.parse("group,islet,point,x,y\nW,Holm,a,0,5\nE,Rock,b,7,5\n")
   area = rectangle(0, 0, 10, 10)
-  found = influence(coasts.find_islet("Rock"), coasts, area, divide(coasts, area).shares)
+  found = influence(coasts.find_islets(["Rock"]), coasts, area, divide(coasts, area).shares)
   expect found.without.lines.is_empty() and found.moved == Fraction.whole(65)
 }
 
@@ -27,7 +27,7 @@ test "the area that changes sides is what the other group gains in the model" (
   }
 
   coasts = Survey.parse(text)
-  moved = influence(coasts.find_islet("Rock"), coasts, area, divide(coasts, area).shares).moved
+  moved = influence(coasts.find_islets(["Rock"]), coasts, area, divide(coasts, area).shares).moved
   other = owner.other()
   expect moved == model.area_of(other, kept, area).sub(model.area_of(other, sites, area))
   expect not moved.is_below(Fraction.whole(0))
@@ -36,7 +36,7 @@ test "the area that changes sides is what the other group gains in the model" (
 test "a negative area that changes sides stops the run" {
   coasts = Survey.parse("group,islet,point,x,y\nW,Holm,a,0,5\nE,Rock,b,7,5\nE,Isle,c,9,5\n")
   too_little = Shares { first: Fraction.whole(99), second: Fraction.whole(1) }
-  rock = coasts.find_islet("Rock")
+  rock = coasts.find_islets(["Rock"])
   sim.allow_panics(1)
   expect tasks.isolated(
     () => influence(rock, coasts, rectangle(0, 0, 10, 10), too_little).moved

@@ -1,4 +1,4 @@
-// halfway POINTS --area WEST SOUTH EAST NORTH [--ignore ISLET] [--exact | --map TABLE]
+// halfway POINTS --area WEST SOUTH EAST NORTH [--ignore ISLET]... [--exact | --map TABLE]
 import cli
 import io
 import system
@@ -12,7 +12,7 @@ import ./tables
 data Options {
   points: cli.FileOrDash,  // a CSV file with the columns group, islet, point, x and y
   area: Edges,             // the study area's edges, in whole meters
-  ignore: Text?,           // also measure the area that changes sides without this islet
+  ignore: List<Text>,      // also measure the area that changes sides without this islet
   exact: Bool,             // also give each area as an exact fraction
   map: Table?,             // print a CSV table with shapes in WKT, in place of the report
 } where map is none or not exact, "--map can't be used with --exact"
@@ -34,10 +34,10 @@ fn write_answer(options: Options) -> Text {
   coasts = Survey.parse(input.utf8() else fail Refusal { reason: "the points aren't UTF-8 text" })
   (west, south, east, north) = options.area
   area = Rectangle { west, south, east, north }
-  ignored = options.ignore.map(name => coasts.find_islet(name))
+  ignored = if options.ignore.is_empty() { none } else { coasts.find_islets(options.ignore) }
 
   division = analysis.divide(coasts, area)
-  influence = ignored.map(islet => analysis.influence(islet, coasts, area, division.shares))
+  influence = ignored.map(islets => analysis.influence(islets, coasts, area, division.shares))
   match options.map {
     none => Report { coasts, area, shows_exact: options.exact }.write(division, influence)
     some(:stretches) => tables.stretches_table(division, influence)

@@ -532,3 +532,304 @@ test "rounding drops no point of a shape, though it may flatten it" with scenari
       == `all,W,0.000000,"MULTIPOLYGON (((0.000 -1.000, 0.000 -1.000, 0.000 0.500, 0.000 -1.000)))"`
   })
 }
+
+// West's four islets are in a row, and each hides those behind it from East.
+const chain = """
+  group,islet,point,x,y
+  West,Main,Head,0,0
+  East,Shore,Cape,20000,0
+  West,Inner,Top,4000,0
+  West,Middle,Top,6000,0
+  West,Outer,Top,10000,0
+
+  """
+
+fn run_on_chain(options: Str) -> CommandResult {
+  run_command("- --area 0 -5000 20000 5000 {options}", input: chain)
+}
+
+test "two rocks that hide each other's influence are ignored together" with scenarios {
+  expected = """
+    Study area: x from 0 to 70000 m, y from 0 to 40000 m, 2,800.000000 km²
+    Westray: 5 points on 4 islets
+    Eastmark: 4 points on 2 islets
+
+    Halfway line, with Westray on the left
+
+    Line 1: from edge to edge, 4 stretches
+      (550500/29, 0), about (18982.759, 0.000)
+          between Holm/South Ness (Westray) and Long Isle/Spit (Eastmark)
+      (311500/17, 162500/17), about (18323.529, 9558.824)
+          between Holm/East Head (Westray) and Long Isle/Spit (Eastmark)
+      (14432500/591, 4100500/197), about (24420.474, 20814.721)
+          between Holm/East Head (Westray) and Long Isle/Cape (Eastmark)
+      (4252500/209, 6649000/209), about (20346.890, 31813.397)
+          between Calf/Light (Westray) and Long Isle/Cape (Eastmark)
+      (663500/31, 40000), about (21403.226, 40000.000)
+
+    Line 2: closed loop with Westray inside, 6 stretches
+      (3979000/101, 1905000/101), about (39396.040, 18861.386)
+          between Lone Rock/Summit (Westray) and Long Isle/Spit (Eastmark)
+      (187875/4, 23125/4), about (46968.750, 5781.250)
+          between Lone Rock/Summit (Westray) and Far Isle/Stack (Eastmark)
+      (1614250/27, 121250/9), about (59787.037, 13472.222)
+          between Little Rock/Top (Westray) and Far Isle/Stack (Eastmark)
+      (49564625/758, 25221375/1516), about (65388.687, 16636.791)
+          between Little Rock/Top (Westray) and Far Isle/Beacon (Eastmark)
+      (169668750/3317, 116221000/3317), about (51151.266, 35037.986)
+          between Little Rock/Top (Westray) and Long Isle/Cape (Eastmark)
+      (44150, 25200)
+          between Lone Rock/Summit (Westray) and Long Isle/Cape (Eastmark)
+      (3979000/101, 1905000/101), about (39396.040, 18861.386)
+
+    Areas
+      Westray   1,218.377637 km²   43.51%
+      Eastmark  1,581.622363 km²   56.49%
+      Total     2,800.000000 km²  100.00%
+
+    Halfway line without Lone Rock and Little Rock, with Westray on the left
+
+    Line 1: from edge to edge, 4 stretches
+      (550500/29, 0), about (18982.759, 0.000)
+          between Holm/South Ness (Westray) and Long Isle/Spit (Eastmark)
+      (311500/17, 162500/17), about (18323.529, 9558.824)
+          between Holm/East Head (Westray) and Long Isle/Spit (Eastmark)
+      (14432500/591, 4100500/197), about (24420.474, 20814.721)
+          between Holm/East Head (Westray) and Long Isle/Cape (Eastmark)
+      (4252500/209, 6649000/209), about (20346.890, 31813.397)
+          between Calf/Light (Westray) and Long Isle/Cape (Eastmark)
+      (663500/31, 40000), about (21403.226, 40000.000)
+
+    Areas without Lone Rock and Little Rock
+      Westray     835.949847 km²   29.86%
+      Eastmark  1,964.050153 km²   70.14%
+      Total     2,800.000000 km²  100.00%
+
+    Area that changes sides if Lone Rock and Little Rock are ignored
+      382.427791 km², from Westray to Eastmark
+
+    """
+  input = strait + "Westray,Little Rock,Top,52300,19400\n"
+  with_tool(() => {
+    expect run_command(
+      "- --area 0 0 70000 40000 --ignore 'Lone Rock' --ignore 'Little Rock'",
+      input,
+    ) == CommandResult { stdout: expected }
+  })
+}
+
+test "the headings list the islets in the order given" with scenarios {
+  expected = """
+    Study area: x from 0 to 20000 m, y from -5000 to 5000 m, 200.000000 km²
+    West: 4 points on 4 islets
+    East: 1 point on 1 islet
+
+    Halfway line, with West on the left
+
+    Line 1: from edge to edge, 1 stretch
+      (15000, -5000)
+          between Outer/Top (West) and Shore/Cape (East)
+      (15000, 5000)
+
+    Areas
+      West   150.000000 km²   75.00%
+      East    50.000000 km²   25.00%
+      Total  200.000000 km²  100.00%
+      West has exactly 150000000 m²
+      East has exactly 50000000 m²
+
+    Halfway line without Outer, Inner and Middle, with West on the left
+
+    Line 1: from edge to edge, 1 stretch
+      (10000, -5000)
+          between Main/Head (West) and Shore/Cape (East)
+      (10000, 5000)
+
+    Areas without Outer, Inner and Middle
+      West   100.000000 km²   50.00%
+      East   100.000000 km²   50.00%
+      Total  200.000000 km²  100.00%
+      West has exactly 100000000 m²
+      East has exactly 100000000 m²
+
+    Area that changes sides if Outer, Inner and Middle are ignored
+      50.000000 km², from West to East
+      Exactly 50000000 m²
+
+    """
+  with_tool(() => {
+    expect run_on_chain("--ignore Outer --ignore Inner --ignore West/Middle --exact")
+      == CommandResult { stdout: expected }
+  })
+}
+
+test "an islet that's named in both forms counts once" with scenarios {
+  expected = """
+    Study area: x from 0 to 20000 m, y from -5000 to 5000 m, 200.000000 km²
+    West: 4 points on 4 islets
+    East: 1 point on 1 islet
+
+    Halfway line, with West on the left
+
+    Line 1: from edge to edge, 1 stretch
+      (15000, -5000)
+          between Outer/Top (West) and Shore/Cape (East)
+      (15000, 5000)
+
+    Areas
+      West   150.000000 km²   75.00%
+      East    50.000000 km²   25.00%
+      Total  200.000000 km²  100.00%
+
+    Halfway line without Outer, with West on the left
+
+    Line 1: from edge to edge, 1 stretch
+      (13000, -5000)
+          between Middle/Top (West) and Shore/Cape (East)
+      (13000, 5000)
+
+    Areas without Outer
+      West   130.000000 km²   65.00%
+      East    70.000000 km²   35.00%
+      Total  200.000000 km²  100.00%
+
+    Area that changes sides if Outer is ignored
+      20.000000 km², from West to East
+
+    """
+  with_tool(() => {
+    expect run_on_chain("--ignore Outer --ignore West/Outer") == CommandResult { stdout: expected }
+  })
+}
+
+test "all of a group's islets may be ignored, and a repeat keeps its first place" with scenarios {
+  expected = """
+    Study area: x from 0 to 20000 m, y from -5000 to 5000 m, 200.000000 km²
+    West: 4 points on 4 islets
+    East: 1 point on 1 islet
+
+    Halfway line, with West on the left
+
+    Line 1: from edge to edge, 1 stretch
+      (15000, -5000)
+          between Outer/Top (West) and Shore/Cape (East)
+      (15000, 5000)
+
+    Areas
+      West   150.000000 km²   75.00%
+      East    50.000000 km²   25.00%
+      Total  200.000000 km²  100.00%
+
+    Halfway line without Middle, Main, Outer and Inner: none in the study area
+
+    Areas without Middle, Main, Outer and Inner
+      West     0.000000 km²    0.00%
+      East   200.000000 km²  100.00%
+      Total  200.000000 km²  100.00%
+
+    Area that changes sides if Middle, Main, Outer and Inner are ignored
+      150.000000 km², from West to East
+
+    """
+  with_tool(() => {
+    expect run_on_chain(
+      "--ignore Middle --ignore Main --ignore Outer --ignore Middle --ignore Inner"
+    ) == CommandResult { stdout: expected }
+  })
+}
+
+test "the table of stretches has one line without all the islets" with scenarios {
+  expected = """
+    shows,line,stretch,left,right,wkt
+    all,1,1,Outer/Top,Shore/Cape,"LINESTRING (15000.000 -5000.000, 15000.000 5000.000)"
+    without,1,1,Inner/Top,Shore/Cape,"LINESTRING (12000.000 -5000.000, 12000.000 5000.000)"
+
+    """
+  with_tool(() => {
+    expect run_on_chain("--ignore Outer --map stretches --ignore Middle")
+      == CommandResult { stdout: expected }
+  })
+}
+
+test "the table of waters has one row for all that the islets move" with scenarios {
+  input = """
+    group,islet,point,x,y
+    West,Main,North,0,6000
+    West,Main,Middle,4000,0
+    West,Main,South,0,-6000
+    East,Shore,Cape,16000,0
+    East,Seal,Top,8000,8000
+    East,Tern,Top,8000,-8000
+
+    """
+  expected = """
+    shows,group,km2,wkt
+    all,West,120.892857,"MULTIPOLYGON (((0.000 -10000.000, 3250.000 -10000.000, 4571.429 -4714.286, 10000.000 -2000.000, 10000.000 2000.000, 4571.429 4714.286, 3250.000 10000.000, 0.000 10000.000, 0.000 -10000.000)))"
+    all,East,199.107143,"MULTIPOLYGON (((3250.000 -10000.000, 16000.000 -10000.000, 16000.000 10000.000, 3250.000 10000.000, 4571.429 4714.286, 10000.000 2000.000, 10000.000 -2000.000, 4571.429 -4714.286, 3250.000 -10000.000)))"
+    without,West,201.041667,"MULTIPOLYGON (((0.000 -10000.000, 10625.000 -10000.000, 10000.000 -8333.333, 10000.000 8333.333, 10625.000 10000.000, 0.000 10000.000, 0.000 -10000.000)))"
+    without,East,118.958333,"MULTIPOLYGON (((10000.000 -8333.333, 10625.000 -10000.000, 16000.000 -10000.000, 16000.000 10000.000, 10625.000 10000.000, 10000.000 8333.333, 10000.000 -8333.333)))"
+    moved,East,80.148810,"MULTIPOLYGON (((3250.000 -10000.000, 10625.000 -10000.000, 10000.000 -8333.333, 10000.000 -2000.000, 4571.429 -4714.286, 3250.000 -10000.000)), ((3250.000 10000.000, 4571.429 4714.286, 10000.000 2000.000, 10000.000 8333.333, 10625.000 10000.000, 3250.000 10000.000)))"
+
+    """
+  with_tool(() => {
+    for options in ["--ignore Tern --ignore Seal", "--ignore Seal --ignore Tern"] {
+      expect run_command("- --area 0 -10000 16000 10000 {options} --map waters", input)
+        == CommandResult { stdout: expected }
+    }
+  })
+}
+
+test "the first name that's unknown or ambiguous is the one refused" with scenarios {
+  (command, input) = ("- --area 0 0 9 9", wedge + "E,Calf,d,9,9\n")
+  with_tool(() => {
+    expect run_on_chain("--ignore Outer --ignore Midle") == refused(1, "no islet is named Midle")
+    expect run_command("{command} --ignore Holm --ignore Cow --ignore Calf", input)
+      == refused(1, "no islet is named Cow")
+    expect run_command("{command} --ignore W/Calf --ignore Calf --ignore Cow", input)
+      == refused(1, "both groups have an islet Calf: write W/Calf or E/Calf")
+
+    // That comes before the refusal of both groups' islets.
+    expect run_command("{command} --ignore Holm --ignore Isle --ignore Cow", input)
+      == refused(1, "no islet is named Cow")
+  })
+}
+
+test "an ambiguous name's two islets are given in the file's order" with scenarios {
+  with_tool(() => {
+    expect run_command("- --area 0 0 9 9 --ignore Isle", input: wedge + "W,Isle,d,9,9\n")
+      == refused(1, "both groups have an islet Isle: write E/Isle or W/Isle")
+  })
+}
+
+test "islets of both groups can't be ignored together" with scenarios {
+  (options, names) = each(
+    ("--ignore Holm --ignore Isle", "W/Holm and E/Isle"),
+    ("--ignore Isle --ignore E/Calf --ignore Holm --ignore W/Calf", "E/Isle and W/Holm"),
+    ("--ignore W/Calf --ignore E/Calf", "W/Calf and E/Calf"),
+  )
+  output = each("", "--map stretches", "--map waters")
+  with_tool(() => {
+    expect run_command("- --area 0 0 9 9 {options} {output}", input: wedge + "E,Calf,d,9,9\n")
+      == refused(1, "the ignored islets have to be in one group, but {names} aren't")
+  })
+}
+
+test "of the options that take a value, only --ignore can be repeated" with scenarios {
+  with_tool(() => {
+    expect run_on_chain("--ignore Outer --area 0 0 5 5")
+      == refused(2, "--area was given twice (see --help)")
+    expect run_on_chain("--map waters --map waters")
+      == refused(2, "--map was given twice (see --help)")
+    expect run_on_chain("--ignore Outer Inner").exit_code == 2
+    expect run_command("--help").stdout
+      .lines()
+      .any(row => row.starts_with("  --ignore ISLET") and row.ends_with("islet (can be repeated)"))
+  })
+}
+
+test "a second --exact changes nothing" with scenarios {
+  with_tool(() => {
+    once = run_on_chain("--exact").stdout
+    expect run_on_chain("--exact --exact") == CommandResult { stdout: once }
+  })
+}

@@ -30,10 +30,10 @@ fn Report.overview(self, division: Division) -> Text {
 }
 
 fn Report.influence(self, influence: Influence) -> Text {
-  name = influence.islet.name
+  names = listed(influence.islets.names.keys())
   sections = [
-    @line_section("Halfway line without {name}", influence.without),
-    @area_section("Areas without {name}", influence.without.shares),
+    @line_section("Halfway line without {names}", influence.without),
+    @area_section("Areas without {names}", influence.without.shares),
     @change_section(influence),
   ]
   sections.join("\n")
@@ -114,12 +114,19 @@ fn Report.area_section(self, title: Str, shares: Shares) -> Text {
 }
 
 fn Report.change_section(self, influence: Influence) -> Text {
-  islet = influence.islet
-  var text = "Area that changes sides if {islet.name} is ignored\n"
-  text.add("  {area_text(influence.moved.round())}, from {@coasts.name_of(islet.group)}")
-  text.add(" to {@coasts.name_of(islet.group.other())}\n")
+  islets = influence.islets
+  verb = if islets.names.size == 1 { "is" } else { "are" }
+  var text = "Area that changes sides if {listed(islets.names.keys())} {verb} ignored\n"
+  text.add("  {area_text(influence.moved.round())}, from {@coasts.name_of(islets.group)}")
+  text.add(" to {@coasts.name_of(islets.group.other())}\n")
   if @shows_exact { text.add("  Exactly {influence.moved} m²\n") }
   text
+}
+
+// As in "Outer, Inner and Middle".
+fn listed(names: [Text]) -> Text {
+  last = names.size - 1
+  if last == 0 { names[0] } else { "{names[..last].join(", ")} and {names[last]}" }
 }
 
 fn area_text(square_meters: Int) -> Text {

@@ -34,13 +34,13 @@ pub fn of_group(group: Group, division: Division) -> Shape {
   enclosed_by(borders.around(group, division), borders.landmarks(division))
 }
 
-// The waters that change sides. Ignoring an islet gains its group nothing, so what the group keeps
+// The waters that change sides. Ignoring islets gains their group nothing, so what the group keeps
 // lies within what it had, and can be cut out of that.
 pub fn moved(before: Division, influence: Influence) -> Shape {
   claim is_drawn_through(result, borders.landmarks(before) + borders.landmarks(influence.without))
 
-  had = borders.around(influence.islet.group, before)
-  kept = borders.around(influence.islet.group, influence.without)
+  had = borders.around(influence.islets.group, before)
+  kept = borders.around(influence.islets.group, influence.without)
   enclosed_by(
     had + kept.map(border => border.reversed()),
     borders.landmarks(before) + borders.landmarks(influence.without),

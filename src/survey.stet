@@ -8,6 +8,9 @@ pub data CoastalPoint { group: Group, islet: Text, name: Text, at: Point }
 // An island that the groups share counts as one islet of each.
 pub data Islet { group: Group, name: Text }
 
+// Some of one group's islets, in the order that they were first named.
+pub data Islets { group: Group, names: Set<Text> } where not names.is_empty()
+
 pub type Survey { first_name: Text, second_name: Text, pub readonly points: List<CoastalPoint> }
   // The groups never share a position, though several points of one group may.
   claim every one in @points {
@@ -175,21 +178,42 @@ pub fn Survey.labels(self) -> Map<Point, List<Text>> {
   labels
 }
 
-// Finds an islet by its name, or by GROUP/NAME.
-pub fn Survey.find_islet(self, typed: Str) -> Islet {
+// Finds the islets that were typed, each by its name or by GROUP/NAME. They have to be one group's,
+// or a group could gain area though its own islet is ignored.
+pub fn Survey.find_islets(self, typed: [Text]) -> Islets {
+  require not typed.is_empty()
+
+  known = Set.of(@points.map(point => Islet { group: point.group, name: point.islet }))
+  found = typed.map(name => @find_islet(name, known))
+  first = found[0]
+  if found.first_where(islet => islet.group != first.group) is some(other) {
+    fail Refusal {
+      reason: "the ignored islets have to be in one group, "
+        + "but {@full_name(first)} and {@full_name(other)} aren't",
+    }
+  }
+
+  Islets { group: first.group, names: Set.of(found.map(islet => islet.name)) }
+}
+
+// A name has only a few readings, so looking those up is quick however many islets are known.
+fn Survey.find_islet(self, typed: Str, known: Set<Islet>) -> Islet {
   claim if succeeds {
     tidy(typed) == result.name or tidy(typed) == @name_of(result.group) + "/" + result.name
   }
 
-  claim if succeeds {
-    any point in @points { point.group == result.group and point.islet == result.name }
-  }
+  claim if succeeds { known.has(result) }
 
   wanted = tidy(typed)
-  islets = Set.of(@points.map(point => Islet { group: point.group, name: point.islet })).keys()
-  if islets.filter(islet => @full_name(islet) == wanted) is [islet] { return islet }
+  in_full = Group.all.filter_map(group => {
+    Islet { group, name: try wanted.strip_prefix(@name_of(group) + "/") }
+  })
 
-  match islets.filter(islet => islet.name == wanted) {
+  if in_full.filter(islet => known.has(islet)) is [islet] { return islet }
+
+  // The refusal names the two in the file's order.
+  indexes = Group.all.filter_map(group => known.position(Islet { group, name: wanted }))
+  match indexes.sorted().map(index => copy known.key_at(index)) {
     [islet] => islet
     [] => fail Refusal { reason: "no islet is named {wanted}" }
     [one, other, ..] => fail Refusal {
@@ -200,13 +224,14 @@ pub fn Survey.find_islet(self, typed: Str) -> Islet {
 
 fn Survey.full_name(self, islet: Islet) -> Text { "{@name_of(islet.group)}/{islet.name}" }
 
-// If this is its group's only islet, that group is left with no points.
-pub fn Survey.without(self, islet: Islet) -> Survey {
+// If these are all of their group's islets, that group is left with no points.
+pub fn Survey.without(self, islets: Islets) -> Survey {
   claim every point: CoastalPoint {
     result.points.has(point)
-      == (@points.has(point) and Islet { group: point.group, name: point.islet } != islet)
+      == (@points.has(point)
+        and not (point.group == islets.group and islets.names.has(point.islet)))
   }
 
-  kept = @points.filter(point => point.group != islet.group or point.islet != islet.name)
+  kept = @points.filter(point => point.group != islets.group or not islets.names.has(point.islet))
   Survey { ..self, points: kept }
 }

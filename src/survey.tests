@@ -144,8 +144,8 @@ test "differences that can't be seen don't change what a name means" (seed: u64)
 
   survey = Survey.parse(pasted)
   expect survey == Survey.parse(plain) and survey.points.size == 4
-  expect survey.find_islet(disguised("Vest Å/Lille Ö", edit rng))
-    == Islet { group: :first, name: "Lille Ö" }
+  expect survey.find_islets([disguised("Vest Å/Lille Ö", edit rng)])
+    == Islets { group: :first, names: Set.of(["Lille Ö"]) }
   expect refusal(header + "W,{disguised("", edit rng)},p,0,0\n")
     == "islet: can't be blank, on line 2"
 }

@@ -57,7 +57,7 @@ pub fn waters_table(coasts: Survey, division: Division, influence: Influence?) -
   add_groups(edit sheet, "all", coasts, division)
   if influence is some(change) {
     add_groups(edit sheet, "without", coasts, change.without)
-    loser = coasts.name_of(change.islet.group)
+    loser = coasts.name_of(change.islets.group)
     sheet.write_row(
       waters_row("moved", loser, change.moved.round(), shapes.moved(division, change))
     )
