@@ -18,25 +18,39 @@ pub data Audit { points: List<CoastalPoint>, area: Rectangle, is_exact: Bool }
 // One of the model's stretches.
 data Side { first: Point, start: Position, end: Position }
 
-pub fn Audit.check_report(self, printed: Str, ignored: Islet) {
+// `ignored` has an islet for each --ignore, in their order. They're all one group's.
+pub fn Audit.check_report(self, printed: Str, ignored: [Islet]) {
   var blocks: List<Text> = printed.split_text("\n\n").map(block => copy block)
   expect blocks.remove(0) == @summary()
   @check_division("", edit blocks)
 
   without = @without(ignored)
-  without.check_division(" without {ignored.name}", edit blocks)
+  (names, verb) = in_words(ignored)
+  without.check_division(" without {names}", edit blocks)
 
-  gainer = ignored.group.other()
+  (loser, gainer) = (ignored[0].group, ignored[0].group.other())
   moved = without.area_of(gainer).sub(@area_of(gainer))
-  var change = "Area that changes sides if {ignored.name} is ignored\n"
-  change.add("  {square_kilometers(nearest(moved))}, from {group_name(ignored.group)}")
+  var change = "Area that changes sides if {names} {verb} ignored\n"
+  change.add("  {square_kilometers(nearest(moved))}, from {group_name(loser)}")
   change.add(" to {group_name(gainer)}\n")
   if @is_exact { change.add("  Exactly {fraction_text(moved)} m²\n") }
   expect blocks == [change]
 }
 
-fn Audit.without(self, ignored: Islet) -> Audit {
-  kept = @points.filter(point => (point.group, point.islet) != (ignored.group, ignored.name))
+// The islets' names as a heading has them, and the verb that goes with those.
+fn in_words(ignored: [Islet]) -> (Text, Text) {
+  var names = List<Text>()
+  for islet in ignored { names.push_unique(islet.name) }
+  match names {
+    [a] => (a, "is")
+    [a, b] => ("{a} and {b}", "are")
+    [a, b, c] => ("{a}, {b} and {c}", "are")
+    else => panic("the audited maps have three islets in a group")
+  }
+}
+
+fn Audit.without(self, ignored: [Islet]) -> Audit {
+  kept = @points.filter(point => not ignored.has(Islet { group: point.group, name: point.islet }))
   Audit { ..self, points: kept }
 }
 
@@ -203,7 +217,7 @@ fn copied(row: Str) -> Text {
     .join(" ")
 }
 
-pub fn Audit.waters_table(self, ignored: Islet) -> Text {
+pub fn Audit.waters_table(self, ignored: [Islet]) -> Text {
   without = @without(ignored)
   (sites, kept) = (@sites(), without.sites())
   (before, after) = (model.landmarks(sites, @area), model.landmarks(kept, @area))
@@ -211,7 +225,7 @@ pub fn Audit.waters_table(self, ignored: Islet) -> Text {
   "shows,group,km2,wkt\n"
     + @group_rows("all", before)
     + without.group_rows("without", after)
-    + waters_row("moved", ignored.group, nearest(mosaic.area_of(moved)), moved)
+    + waters_row("moved", ignored[0].group, nearest(mosaic.area_of(moved)), moved)
 }
 
 fn Audit.group_rows(self, shows: Str, landmarks: Set<Position>) -> Text {

@@ -149,8 +149,10 @@ fn named_points(sites: [Site]) -> List<CoastalPoint> {
   points
 }
 
-// Checks the report and the tables, with the islet of the point at `choice` ignored.
-fn audit_report(sites: [Site], area: Rectangle, choice: Int, is_exact: Bool) {
+// Checks the report and the tables, with the islet of the point at `choice` ignored. Each of `more`
+// picks another point of that group, whose islet is ignored too. The tables are asked for with the
+// islets in the opposite order.
+fn audit_report(sites: [Site], area: Rectangle, choice: Int, is_exact: Bool, more: [u8] = []) {
   points = named_points(sites)
   var input = "group,islet,point,x,y\n"
   for point in points {
@@ -158,17 +160,23 @@ fn audit_report(sites: [Site], area: Rectangle, choice: Int, is_exact: Bool) {
   }
 
   chosen = points[choice % points.size]
-  var command = "- --area {area.west} {area.south} {area.east} {area.north}"
-  command.add(" --ignore {group_name(chosen.group)}/{chosen.islet}")
+  own = points.filter(point => point.group == chosen.group)
+  ignored = ([chosen] + more.map(pick => own[Int(pick) % own.size])).map(point => Islet {
+    group: point.group,
+    name: point.islet,
+  })
+
+  options = ignored.map(islet => "--ignore {group_name(islet.group)}/{islet.name}")
+  start = "- --area {area.west} {area.south} {area.east} {area.north}"
+  (command, reordered) = ("{start} {options.join(" ")}", "{start} {options.reversed().join(" ")}")
   with_tool(() => {
     outcome = run_command(if is_exact { "{command} --exact" } else { command }, input)
     expect outcome.exit_code == 0 and outcome.stderr == ""
-    ignored = Islet { group: chosen.group, name: chosen.islet }
     asked = Audit { points, area, is_exact }
     asked.check_report(outcome.stdout, ignored)
-    expect run_command("{command} --map waters", input)
+    expect run_command("{reordered} --map waters", input)
       == CommandResult { stdout: asked.waters_table(ignored) }
-    expect run_command("{command} --map stretches", input)
+    expect run_command("{reordered} --map stretches", input)
       == CommandResult { stdout: audit.stretches_table(outcome.stdout) }
   })
 }
@@ -183,6 +191,29 @@ test "the report matches the model" (sketch: Sketch, choice: u8, is_exact: Bool)
 test "a report with loops matches the model" (lagoon: Lagoon, choice: u8, is_exact: Bool)
     with scenarios {
   audit_report(lagoon.sites(), lagoon.area(), choice, is_exact)
+}
+
+type Picks = List<u8> where 1 <= it.size <= 4
+
+test "the report without several islets matches the model" (
+  sketch: Sketch,
+  choice: u8,
+  is_exact: Bool,
+  more: Picks,
+) with scenarios {
+  sites = sketch.sites()
+  if sites.any(site => site.group != sites[0].group) {
+    audit_report(sites, sketch.area(), choice, is_exact, more)
+  }
+}
+
+test "the report without several islets matches the model where there are loops" (
+  lagoon: Lagoon,
+  choice: u8,
+  is_exact: Bool,
+  more: Picks,
+) with scenarios {
+  audit_report(lagoon.sites(), lagoon.area(), choice, is_exact, more)
 }
 
 test "a report with loops that share stretches matches the model" with scenarios {
