@@ -1,6 +1,6 @@
 # halfway
 
-Traces the line that's equally far from two island groups on a flat map. It gives the turning points as exact fractions, names the coastal points that control each stretch, and measures each group's area and the area that changes sides if one islet is ignored. It can also give the line and the waters as tables for a mapping program.
+Traces the line that's equally far from two island groups on a flat map. It gives the turning points as exact fractions, names the coastal points that control each stretch, and measures each group's area and the area that changes sides if one islet is ignored, or several. It can also give the line and the waters as tables for a mapping program.
 
 ## Running it
 
@@ -22,7 +22,7 @@ No other slip in spelling is guessed at. A misspelled name makes an islet of its
 | Option | Meaning |
 |-|-|
 | `--area WEST SOUTH EAST NORTH` | The study area's edges. This is required. |
-| `--ignore ISLET` | Adds the line without that islet, and the area that changes sides. If both groups have an islet of that name, write `GROUP/ISLET`. |
+| `--ignore ISLET` | Adds the line without that islet, and the area that changes sides. If both groups have an islet of that name, write `GROUP/ISLET`. This can be repeated, to leave out several islets of one group together. |
 | `--exact` | Also gives each area as a fraction, which may be thousands of digits long. |
 | `--map stretches`, `--map waters` | Prints a table for a mapping program in place of the report. This can't be used with `--exact`. |
 
@@ -36,15 +36,22 @@ The report for the command above includes:
     Area that changes sides if Lone Rock is ignored
       374.361417 km², from Westray to Eastmark
 
-It exits with 1 if the points or the islet are refused, with 2 for a wrong option or a file that can't be read, and with 3 if the report or table couldn't be written.
+Rocks in a cluster hide each other's influence, so ignore them together. Add the row `Westray,Little Rock,Top,52300,19400` to that file, and ignoring one of the two rocks moves only 7 or 8 km². But `--ignore "Lone Rock" --ignore "Little Rock"` gives:
 
-A million points along ordinary coasts take about 4 seconds. Very long lines and masses of near ties are slower: lines with 90,000 stretches in all took 30 seconds, and with 220,000 took 90. 50,000 points in one straight row took 17.
+    Area that changes sides if Lone Rock and Little Rock are ignored
+      382.427791 km², from Westray to Eastmark
+
+An islet that's named twice counts once, and the order changes only the headings. Islets of both groups are refused in one run, since waters could then change sides both ways.
+
+It exits with 1 if the points or the islets are refused, with 2 for a wrong option or a file that can't be read, and with 3 if the report or table couldn't be written.
+
+A million points along ordinary coasts take about 4 seconds, and ignoring thousands of islets takes about as long as ignoring one. Very long lines and masses of near ties are slower: lines with 90,000 stretches in all took 30 seconds, and with 220,000 took 90. 50,000 points in one straight row took 17.
 
 ## Putting it on a map
 
 Both tables are CSV, with shapes in WKT. Their coordinates are the file's meters, with three decimals. A table doesn't say which projection those are in, so you pick the map's projection when you load it.
 
-`--map stretches` has a row for each stretch, in the report's order and direction. `line` is the report's number, and `left` and `right` are the first and second group's controlling points. `shows` is `all`, or `without` for the line without the ignored islet.
+`--map stretches` has a row for each stretch, in the report's order and direction. `line` is the report's number, and `left` and `right` are the first and second group's controlling points. `shows` is `all`, or `without` for the line without the ignored islets.
 
     shows,line,stretch,left,right,wkt
     all,1,1,Holm/South Ness,Long Isle/Spit,"LINESTRING (18982.759 0.000, 18323.529 9558.824)"
@@ -68,7 +75,7 @@ For any points that were read and any study area, whenever the computation finis
 - **Loops.** A line is left open only between two loose ends, which are places that more stretches leave than reach, or fewer. So a part of the line that has no loose end comes out as closed loops. Where a loop touches an open line, that it still comes out as a loop is only tested. That open lines end only on the study area's edge is checked on every run.
 - **Areas.** Each group's area is exactly the sum that Green's theorem gives for its side of the line: a trapezoid for each stretch, and its part of the area's edge. That this sum is the size of the group's waters is only tested.
 - **Rounding.** Each group's area and percentage is within half a unit of the exact value, in its last digit, and the rounded values still add up.
-- **Ignoring an islet** removes its points and no others. No place goes over to its group, and none leaves the other. The area that changes sides is exactly what the one group loses and what the other gains.
+- **Ignoring islets** removes all of their points and no others, and the second line and its areas are those of the points that remain. Every name that's given counts, as an islet of that name or `GROUP/ISLET`, and no other islet is ignored. The same names in any order leave the same points. No place goes over to the islets' group, and none leaves the other. The area that changes sides is exactly what the one group loses and what the other gains. Which islet is meant if a name fits several, and which names are refused, is only tested.
 - **The table of stretches** has a row for each stretch of the lines, just once, under its line's number and its own. Their order and their text are only tested.
 - **The shapes' rings** pass through no point twice before rounding, and list only turning points and the study area's corners. That they outline the right waters is only tested.
 
@@ -90,7 +97,7 @@ These are compared with a slow model that builds every point's polygon, on gener
 
 - The size of each area, and of the area that changes sides.
 - That each isolated islet gets a loop of its own, even where lines cross, and which group is said to be inside.
-- Every row of the printed report: the lines' order, the turning points and their decimals, the controlling points' names, and the rounded areas.
+- Every row of the printed report, without one islet or several: the headings, the lines' order, the turning points and their decimals, the controlling points' names, and the rounded areas.
 - That before rounding each shape covers exactly the waters that its row names, has exactly the report's area, and is in its one form. So that the groups' shapes fill the study area and don't overlap is tested, and not proved.
 - Every row of the two printed tables.
 
