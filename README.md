@@ -67,26 +67,29 @@ The stretches take as long as the report. The waters add about 2 seconds for eve
 
 ## What's proved
 
-For any points that were read and any study area, whenever the computation finishes:
+The proofs start from the list of named points, and hold for any study area whenever the computation finishes. They stop before the report or table is put into words. So reading the file and the options, tidying the names and printing the answer are only tested. That includes that every row becomes a point, in the right group and on the right islet.
 
-- **Points.** The groups share no position, and each position is used once, however many points are there. The names kept for a position are those of its points.
-- **Names.** Neither the two groups nor any two islets of one group have names that differ only in capitals. Which letters count as the same but for capitals is only tested, and so is that no other file is refused for this.
-- **The line.** Every turning point, and every place on a stretch, is in the study area and exactly as far from one group as from the other. A stretch's two controlling points are the nearest ones all along it. No part of the line that has any length is missing, and no stretch is listed twice, except in a loop that's marked "also listed above". That happens where loops around both groups share a stretch.
-- **Loops.** A line is left open only between two loose ends, which are places that more stretches leave than reach, or fewer. So a part of the line that has no loose end comes out as closed loops. Where a loop touches an open line, that it still comes out as a loop is only tested. That open lines end only on the study area's edge is checked on every run.
-- **Areas.** Each group's area is exactly the sum that Green's theorem gives for its side of the line: a trapezoid for each stretch, and its part of the area's edge. That this sum is the size of the group's waters is only tested.
+- **Points.** The groups share no position. Where several points of one group share one, it counts once and keeps all of their names.
+- **Names.** Neither the two groups nor any two islets of one group have names that differ only in capitals. Which letters count as the same is only tested, and so is that no other file is refused for this.
+- **The line.** Every turning point, and every place on a stretch, is in the study area and exactly as far from one group as from the other. A stretch's two controlling points are the nearest ones all along it. No part of the line that has any length is missing. No stretch is listed twice, except in a loop that's marked "also listed above".
+- **Loops.** No loop's stretches are dropped, since no part of the line is. A line is left open only between two loose ends, where the numbers of stretches that arrive and leave differ. That open lines end only on the study area's edge is checked on every run. That a loop which touches another line is still listed as a loop of its own is only tested.
+- **Areas.** The first group's area is worked out exactly from the line and the study area's edge, by the standard formula (Green's theorem). The second group gets the rest, so the two add up. That the formula gives the second group the same figure is checked on every run. That it gives the true size of a group's waters is only tested.
 - **Rounding.** Each group's area and percentage is within half a unit of the exact value, in its last digit, and the rounded values still add up.
-- **Ignoring islets** removes all of their points and no others, and the second line and its areas are those of the points that remain. Every name that's given counts, as an islet of that name or `GROUP/ISLET`, and no other islet is ignored. The same names in any order leave the same points. No place goes over to the islets' group, and none leaves the other. The area that changes sides is exactly what the one group loses and what the other gains. Which islet is meant if a name fits several, and which names are refused, is only tested.
-- **The table of stretches** has a row for each stretch of the lines, just once, under its line's number and its own. Their order and their text are only tested.
+- **Naming islets.** If the names in `--ignore` are accepted, each picks an islet of that name or `GROUP/ISLET`, and no other islet is ignored. Their order doesn't change which points are left. Which names are refused, and which islet is meant if a name fits several, are only tested.
+- **Ignoring islets** removes all of their points and no others. The second line and its areas are those of the points that remain. No place goes over to the islets' group, and none leaves the other. The area that changes sides is exactly what the one group loses and what the other gains.
+- **The table of stretches** has a row for each stretch, just once, under its line's number and its own. The rows' order is only tested.
 - **The shapes' rings** pass through no point twice before rounding, and list only turning points and the study area's corners. That they outline the right waters is only tested.
 
-The main claims are in src/survey.stet and src/analysis.stet, in the terms of src/names.stet, src/meaning.stet, src/halfway.stet, src/lines.stet and src/waters.stet. Those on the map's tables are in src/tables.stet and src/shapes.stet. They all start from the list of named points, and stop before the report or table is put into words. That the file's rows all become points, each in the right group and on the right islet, is only tested.
+The rules on loops and rings take two points to be the same if their fractions are written alike. That needs the fractions to be in lowest terms, which is only tested.
+
+The main claims are in src/survey.stet and src/analysis.stet, in the terms of src/names.stet, src/meaning.stet, src/halfway.stet, src/lines.stet and src/waters.stet. Those on the map's tables are in src/tables.stet and src/shapes.stet.
 
 ## What's checked on every run
 
 If one of these fails, the tool has a bug. It prints no report or table, and exits with 101.
 
 - Each stretch starts where the one before it ends, and each line closes or runs from edge to edge.
-- The groups' sums, which start from opposite corners and use different edges, add up to exactly the study area.
+- The formula for an area is applied to each group separately, and the two results add up to exactly the study area.
 - Neither group's area is negative, and nor is the area that changes sides.
 - For `--map waters`, each shape's boundary closes up into rings, and each part of it has the shape's waters on just one side.
 - No arithmetic overflows.
