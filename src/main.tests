@@ -864,3 +864,32 @@ test "a second --exact changes nothing" with scenarios {
     expect run_on_chain("--exact --exact") == CommandResult { stdout: once }
   })
 }
+
+test "ditto marks that would hide Lone Rock are refused, whatever the options" with scenarios {
+  input = """
+    group,islet,point,x,y,source
+    Westray,Holm,South Ness,4000,6000,chart
+    Westray,Holm,East Head,9000,21000,chart
+    Westray,Calf,Light,5000,35000,"
+    Westray,Lone Rock,Summit,52000,19000,"
+    Eastmark,Long Isle,Spit,33000,8000,chart
+    Eastmark,Long Isle,Cape,36000,31000,chart
+    Eastmark,Far Isle,Stack,61000,4000,chart
+    Eastmark,Far Isle,Beacon,66000,30000,chart
+
+    """
+  options = each("", "--ignore Calf", "--map stretches", "--map waters")
+  with_tool(() => {
+    expect run_command("- --area 0 0 70000 40000 {options}", input)
+      == refused(1, "a quote joins several rows into one, on line 4")
+  })
+}
+
+test "ditto marks that would give a point the next row's position are refused" with scenarios {
+  input = "group,islet,point,source,x,y\r\nWest,Holm,Ness,chart,0,0\r\n"
+    + "East,Skerry,Top,\",10000,0\r\nEast,Stack,Top,\",6000,0\r\n"
+  with_tool(() => {
+    expect run_command("- --area 0 0 10000 4000 --map waters", input)
+      == refused(1, "a quote joins several rows into one, on line 3")
+  })
+}
