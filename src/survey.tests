@@ -256,3 +256,41 @@ test "islets are found as a plain search finds them, even with slashes in their 
     expect answer == plain_answer(typed, islets)
   }
 }
+
+fn pick(choices: [Text], edit rng: random.Rng) -> Text { choices[rng.below(choices.size)] }
+
+// What may be typed in a column that isn't used: first whole cells, and then stray quotes.
+const whole_notes: List<Text> = ["chart", "", `""`, `"1, 2"`]
+const stray_notes: List<Text> = [`"`, `"`, `"`, `"see`, `5"`, `"""`, `"1, 2`]
+
+// Each line is typed as a whole row, but some of its cells may have a stray quote.
+test "every row that's typed on a line of its own counts, or the file is refused" (seed: u64) {
+  var rng = random.new(seed)
+  for _ in 0..20 {
+    var order = List.filled_by(6 + rng.below(3), column => column)
+    rng.shuffle(edit order)
+    (count, ending) = (2 + rng.below(6), pick(["\n", "\r\n", "\n\n"], edit rng))
+    var lines = List<Text>(), points = List<CoastalPoint>(), has_stray = false
+    for index in 0..=count {
+      var cells: List<Text> = ["group", "islet", "point", "x", "y"]
+      if index > 0 {
+        group = Group.all[(index - 1) % 2]
+        cells = [group.name, "I{index}", "p", "{index}", "{-index}"]
+        points.push(CoastalPoint { group, islet: "I{index}", name: "p", at: point(index, -index) })
+      }
+
+      // The last row has no stray quote, so it shows how many columns were typed. Otherwise a file
+      // that's joined in pairs from its heading on may be a valid one with more columns.
+      while cells.size < order.size {
+        is_stray = index < count and rng.below(4) == 0
+        cells.push(pick(if is_stray { stray_notes } else { whole_notes }, edit rng))
+        if is_stray { has_stray = true }
+      }
+
+      lines.push(order.map(column => copy cells[column]).join(","))
+    }
+
+    text = lines.join(ending)
+    if not has_stray or refusal(text) == "accepted" { expect Survey.parse(text).points == points }
+  }
+}
