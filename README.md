@@ -13,6 +13,12 @@ The points are a UTF-8 CSV file, or `-` for standard input, with exactly two gro
     Westray,Holm,South Ness,4000,6000
     Eastmark,Long Isle,Spit,33000,8000
 
+A quoted cell may run over several lines, but so does all that's between two stray quotes, such as ditto marks. So a row of several lines is refused if it has commas enough for two rows, counting those inside its cells. With six columns, that's ten or more. The heading counts as a row, and the message gives the line where the row starts:
+
+    halfway: a quote joins several rows into one, on line 4
+
+If it really is one long note, put it on one line or take out some commas. A row on one line may hold any number. The columns are counted from the heading, so one kind of file gets past: stray quotes join its heading to the next row in a way that adds columns, and join all the other rows to that same width.
+
 A file is refused if two groups, or two islets of one group, have names that differ only in capitals:
 
     halfway: Lone rock and Lone Rock differ only in capitals, on line 10
@@ -104,4 +110,4 @@ These are compared with a slow model that builds every point's polygon, on gener
 - That before rounding each shape covers exactly the waters that its row names, has exactly the report's area, and is in its one form. So that the groups' shapes fill the study area and don't overlap is tested, and not proved.
 - Every row of the two printed tables.
 
-Reading the file and the command line, the refusals, and that fractions are in lowest terms have tests of their own.
+Reading the file and the command line, the refusals, and that fractions are in lowest terms have tests of their own. That no row is lost to a stray quote is tested on generated files.

@@ -893,3 +893,35 @@ test "ditto marks that would give a point the next row's position are refused" w
       == refused(1, "a quote joins several rows into one, on line 3")
   })
 }
+
+test "a note of several lines is read until its row has commas enough for two" with scenarios {
+  start = "group,islet,point,x,y,note\nWest,Holm,Ness,0,0,"
+  nine = "\"Charts 1, 2, 3,\n4, and 5\"\nEast,Skerry,Top,6000,0,\"Charts 1, 2, 3, 4, 5, 6, 7\"\n"
+  ten = "\"Charts 1, 2, 3,\n4, 5, and 6\"\nEast,Skerry,Top,6000,0,chart\n"
+  with_tool(() => {
+    expect run_command("- --area 0 0 10000 4000", input: start + nine)
+      == CommandResult { stdout: holm_and_skerry }
+    expect run_command("- --area 0 0 10000 4000", input: start + ten)
+      == refused(1, "a quote joins several rows into one, on line 2")
+  })
+}
+
+// The report on two points that are as far from x = 3000 as each other.
+const holm_and_skerry = """
+  Study area: x from 0 to 10000 m, y from 0 to 4000 m, 40.000000 km²
+  West: 1 point on 1 islet
+  East: 1 point on 1 islet
+
+  Halfway line, with West on the left
+
+  Line 1: from edge to edge, 1 stretch
+    (3000, 0)
+        between Holm/Ness (West) and Skerry/Top (East)
+    (3000, 4000)
+
+  Areas
+    West   12.000000 km²   30.00%
+    East   28.000000 km²   70.00%
+    Total  40.000000 km²  100.00%
+
+  """

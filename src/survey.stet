@@ -39,7 +39,10 @@ data Row { line: Int, group: Text, islet: Text, point: Text, at: Point }
 
 // The group in the first row becomes the first group.
 pub fn Survey.parse(text: Str) -> Survey {
-  rows = read_rows(text) catch e { fail Refusal { reason: "{e}" } }
+  rows = read_rows(text) catch e {
+    fail if e is Refusal(refusal) { refusal } else { Refusal { reason: "{e}" } }
+  }
+
   (first_name, second_name) = group_names(rows)
 
   var points = Map<(Group, Text, Text), CoastalPoint>(), owners = Map<Point, Group>()
@@ -68,6 +71,7 @@ pub fn Survey.parse(text: Str) -> Survey {
 }
 
 fn read_rows(text: Str) -> List<Row> {
+  refuse_joined_rows(text)
   sheet = number_unused_headings(text)
   var reader = csv.named_reader(sheet, ','), rows = List<Row>()
   reader.rename_columns(column_name)
@@ -83,6 +87,27 @@ fn read_rows(text: Str) -> List<Row> {
   }
 
   rows
+}
+
+// CSV makes one cell of all that's between two stray quotes, such as ditto marks. This is a pass of
+// its own, so that it sees the heading too, and rows that are left with the wrong number of cells.
+fn refuse_joined_rows(text: Str) {
+  var reader = csv.reader(text, ',')
+  if not text.has('"') or not reader.next() { return }
+
+  columns = reader.row.size
+  loop {
+    if may_be_several_rows(reader.row, columns) {
+      fail Refusal { reason: "a quote joins several rows into one, on line {reader.line}" }
+    }
+
+    if not reader.next() { return }
+  }
+}
+
+// Whether a row runs over several lines, and has commas enough for two rows.
+fn may_be_several_rows(cells: [Text], columns: Size) -> Bool {
+  cells.any(cell => cell.has('\n')) and cells.join(",").count(",") >= 2 * (columns - 1)
 }
 
 fn column_name(heading: Str) -> Text { tidy(heading).lower_ascii() }

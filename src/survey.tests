@@ -294,3 +294,31 @@ test "every row that's typed on a line of its own counts, or the file is refused
     if not has_stray or refusal(text) == "accepted" { expect Survey.parse(text).points == points }
   }
 }
+
+fn joined_on(line: Int) -> Text { "a quote joins several rows into one, on line {line}" }
+
+test "a row is refused just when it has several lines and commas enough for two" {
+  (columns, is_heading, line_break) = (each(6, 7, 9), each(false, true), each("\n", "\r\n", ""))
+  for commas in columns - 1..3 * columns {
+    // With seven columns or more, the commas and the line break are in different cells.
+    var notes: List<Text> = List.filled(columns - 5, "")
+    notes[0].add(",".repeat(commas - (columns - 1)))
+    notes[columns - 6].add("a{line_break}b")
+    (long, short) = (notes.map(note => ",\"{note}\"").join(""), ",".repeat(columns - 5))
+    (in_heading, in_row) = if is_heading { (long, short) } else { (short, long) }
+    text = "\ngroup,islet,point,x,y{in_heading}\nW,A,p,1,2{short}\n\nE,B,q,3,4{in_row}"
+    if line_break != "" and commas >= 2 * (columns - 1) {
+      expect refusal(text) == joined_on(if is_heading { 2 } else { 5 })
+    } else {
+      expect Survey.parse(text).sites() == sites_of([(1, 2)], [(3, 4)])
+    }
+  }
+}
+
+test "joined rows are refused as such, wherever the quotes are" {
+  expect refusal("group,islet,point,x,y,\"\nW,A,p,0,0,\"\nW,A,q,1,0,\nE,B,r,5,5,\n") == joined_on(1)
+  expect refusal(header + "W,A,p,0,0\nW,\",q,1,0\nW,\",r,2,0\nE,B,s,5,5\n") == joined_on(3)
+  expect refusal(header + "W,A,p,0,\"\nW,\",q,1,0\nE,B,s,5,5\n") == joined_on(2)
+  expect refusal("\"a\nb\"," + header + "\"c\nd\",W,A,p,0,0\n\",W,A,q,1,0\n\",E,B,s,5,5\n")
+    == joined_on(5)
+}
