@@ -925,3 +925,36 @@ const holm_and_skerry = """
     Total  40.000000 km²  100.00%
 
   """
+
+test "a coordinate that ends in .000 is that whole number" with scenarios {
+  input = "group,islet,point,x,y\nWest,Holm,Ness,-1000.000,0.000\nEast,Skerry,Top,7000.000,0.000\n"
+  with_tool(() => {
+    expect run_command("- --area 0 0 10000 4000", input)
+      == CommandResult { stdout: holm_and_skerry }
+    expect run_command("- --area 0 0 70000 40000", input: strait.replace(",4000,", ",4000.000,"))
+      == run_command("strait.csv --area 0 0 70000 40000")
+  })
+}
+
+test "a coordinate whose point could mark thousands is refused with both meanings" with scenarios {
+  (position, message) = each(
+    ("400.000,0", "x: 400.000 could mean 400 or 400000"),
+    ("7000,-999.000", "y: -999.000 could mean -999 or -999000"),
+  )
+  input = "group,islet,point,x,y\nWest,Holm,Ness,0,0\nEast,Skerry,Top,{position}\n"
+  with_tool(() => {
+    expect run_command("- --area 0 0 10000 4000", input) == refused(1, "{message}, on line 3")
+  })
+}
+
+test "other decimals are refused in the file, and all of them in --area" with scenarios {
+  with_tool(() => {
+    for x in ["4000.500", "1.000.000"] {
+      expect run_command("- --area 0 0 9 9", input: wedge + "W,Holm,d,{x},0\n")
+        == refused(1, "x: must be a whole number, on line 5")
+    }
+
+    expect run_command("wedge.csv --area 0 0 4000.000 9")
+      == refused(2, "--area has to be an integer (see --help)")
+  })
+}
