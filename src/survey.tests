@@ -322,3 +322,64 @@ test "joined rows are refused as such, wherever the quotes are" {
   expect refusal("\"a\nb\"," + header + "\"c\nd\",W,A,p,0,0\n\",W,A,q,1,0\n\",E,B,s,5,5\n")
     == joined_on(5)
 }
+
+// What a cell is read as in that column, or why it's refused.
+fn reading(cell: Str, column: Str) -> Text {
+  position = if column == "x" { "\"{cell}\",7" } else { "7,\"{cell}\"" }
+  survey = Survey.parse(header + "W,A,p,{position}\nE,B,q,8,8\n") catch e { return e.reason }
+  at = survey.points[0].at
+  "{if column == "x" { at.x } else { at.y }}"
+}
+
+test "a whole number is read as itself with any number of zeros, unless it could mean two" (
+  seed: u64,
+) {
+  var rng = random.new(seed)
+  drawn = List.filled_by(10, digits => rng.below(10.pow(digits + 1)))
+  for size in drawn + [0, 1, 999, 1000, 1_000_000_000, 1_000_000_001] {
+    (sign, column) = (pick(["", "+", "-"], edit rng), pick(["x", "y"], edit rng))
+    number = if sign == "-" { -size } else { size }
+    for places in 0..=6 {
+      decimals = if places == 0 { "" } else { "." + "0".repeat(places) }
+      written = sign + pick(["", "", "0", "000"], edit rng) + "{size}{decimals}"
+      cell = pick(["", " ", "\t"], edit rng) + written + pick(["", " ", "\t"], edit rng)
+      expect reading(cell, column)
+        == if size > 1_000_000_000 {
+          "{column}: must be -1000000000 to 1000000000, on line 2"
+        } else if places == 3 and 1 <= size <= 999 {
+          "{column}: {written} could mean {number} or {number}000, on line 2"
+        } else {
+          "{number}"
+        }
+    }
+  }
+}
+
+data PlainCell { x: Coordinate }
+
+PlainCell is csv.Csv
+
+// The library reads whole numbers in every form but that with three decimals.
+fn library_reading(cell: Str) -> Text {
+  options = csv.RecordOptions { trim_cells: true }
+  rows = csv.decode<PlainCell>("x,y\n\"{cell}\",7\n", ',', options) catch e { return "{e}" }
+  "{rows[0].x}"
+}
+
+test "a cell without three zeros for decimals is read or refused as the CSV library does it" {
+  pieces = ["", "0", "4", "000", "9999999999", ".", "-", "+", " ", "e", ",", "\u{c}"]
+  (first, second) = (each(pieces), each(pieces))
+  for third in pieces {
+    for fourth in pieces {
+      cell = first + second + third + fourth
+      if cell.trim_chars(ascii_set(" \t")).ends_with(".000") { continue }
+      expect (cell, reading(cell, "x")) == (cell, library_reading(cell))
+    }
+  }
+}
+
+test "nothing but a whole number may come before .000" {
+  start =
+    each("1.000", "4000.0", "4000.", "4000.5", "4,000", "4 000", "4000 ", "4e3", "--4000", "a")
+  expect reading("{start}.000", "x") == "x: must be a whole number, on line 2"
+}
