@@ -17,11 +17,13 @@
 10. The line and the areas without the ignored islets are those of a map that has none of their points, and all the others.
 11. The order of the `--ignore` options changes no figure and no shape.
 12. If each line of a file was typed as a whole row, then every row counts or the file is refused. README.md gives the rule on commas that sees to this, and the one kind of file that it can't tell from a valid one.
+13. A coordinate that's read has the value of the whole number that was written.
 
 ## Other rules
 - Only the listed points count. The coast between two of them isn't filled in.
 - For the rule on commas, the number of columns is the number of cells in the heading, however many lines that takes. A line ends in LF or CR LF, so a lone CR inside a cell doesn't start another.
 - Coordinates stop at ±1,000,000,000 m, and any beyond that are refused.
+- Leading zeros don't change what a coordinate means, so `0400.000` is refused as `400.000` is. `.0` and `.000` are zero.
 - Points outside the study area still control the line inside it.
 - The study area includes its edges, so a line along an edge is reported. One that only touches the area at a single place isn't.
 - A new stretch begins wherever a controlling point changes, even if the line goes straight on.

@@ -13,6 +13,12 @@ The points are a UTF-8 CSV file, or `-` for standard input, with exactly two gro
     Westray,Holm,South Ness,4000,6000
     Eastmark,Long Isle,Spit,33000,8000
 
+A coordinate may be from -1,000,000,000 to 1,000,000,000, and may have decimals if they're all zeros, as in `4000.0`, `4000.000` and `0.000`. But `1.000` to `999.000` are refused, with or without a sign, since the point could mark thousands:
+
+    halfway: x: 400.000 could mean 400 or 400000, on line 2
+
+`4000.500` and `1.000.000` are refused too, and `--area` takes no decimals.
+
 A quoted cell may run over several lines, but so does all that's between two stray quotes, such as ditto marks. So a row of several lines is refused if it has commas enough for two rows, counting those inside its cells. With six columns, that's ten or more. The heading counts as a row, and the message gives the line where the row starts:
 
     halfway: a quote joins several rows into one, on line 4
@@ -110,4 +116,4 @@ These are compared with a slow model that builds every point's polygon, on gener
 - That before rounding each shape covers exactly the waters that its row names, has exactly the report's area, and is in its one form. So that the groups' shapes fill the study area and don't overlap is tested, and not proved.
 - Every row of the two printed tables.
 
-Reading the file and the command line, the refusals, and that fractions are in lowest terms have tests of their own. That no row is lost to a stray quote is tested on generated files.
+Reading the file and the command line, the refusals, and that fractions are in lowest terms have tests of their own. That no row is lost to a stray quote, and that a coordinate has the value that was written, are tested on generated files.

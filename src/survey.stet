@@ -72,7 +72,11 @@ pub fn Survey.parse(text: Str) -> Survey {
 
 fn read_rows(text: Str) -> List<Row> {
   refuse_joined_rows(text)
-  sheet = number_unused_headings(text)
+  changes = number_unused_headings(text) + pad_three_decimals(text)
+  sheet = csv.with_changes(text, csv.Writer.for_programs(','), changes) catch csv.MissingRow(_) {
+    panic("each row that's changed was just read")
+  }
+
   var reader = csv.named_reader(sheet, ','), rows = List<Row>()
   reader.rename_columns(column_name)
   while reader.next() {
@@ -113,9 +117,9 @@ fn may_be_several_rows(cells: [Text], columns: Size) -> Bool {
 fn column_name(heading: Str) -> Text { tidy(heading).lower_ascii() }
 
 // The reader refuses any repeated heading, so this makes those of the unused columns differ.
-fn number_unused_headings(text: Str) -> Text {
+fn number_unused_headings(text: Str) -> List<csv.Change> {
   var header = csv.reader(text, ','), changes = List<csv.Change>()
-  if not header.next() { return text }
+  if not header.next() { return [] }
 
   used = csv.column_names<Cells>()
   for column, heading in header.row {
@@ -123,9 +127,34 @@ fn number_unused_headings(text: Str) -> Text {
     changes.push(:set(header.row_number, column, "{heading} (column {column + 1})"))
   }
 
-  csv.with_changes(text, csv.Writer.for_programs(','), changes) catch csv.MissingRow(_) {
-    panic("the header was just read")
+  changes
+}
+
+// The reader refuses 4000.000 but reads 4000.0000, so this adds a zero to each such coordinate,
+// unless its point could mark thousands.
+fn pad_three_decimals(text: Str) -> List<csv.Change> {
+  var reader = csv.reader(text, ','), changes = List<csv.Change>()
+  if not text.contains(".000") or not reader.next() { return [] }
+
+  headings = reader.row.map(column_name)
+  while reader.next() {
+    for column, cell in reader.row {
+      heading = headings.get(column) else break
+      if heading is not "x" | "y" { continue }
+
+      written = cell.trim_chars(ascii_set(" \t"))
+      whole = written.strip_suffix(".000") else continue
+      if whole.to_int() is some(number) and number is -999..=-1 | 1..=999 {
+        fail Refusal {
+          reason: "{heading}: {written} could mean {number} or {number}000, on line {reader.line}",
+        }
+      }
+
+      changes.push(:set(reader.row_number, column, "{written}0"))
+    }
   }
+
+  changes
 }
 
 fn group_names(rows: [Row]) -> (Text, Text) {

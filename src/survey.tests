@@ -383,3 +383,24 @@ test "nothing but a whole number may come before .000" {
     each("1.000", "4000.0", "4000.", "4000.5", "4,000", "4 000", "4000 ", "4e3", "--4000", "a")
   expect reading("{start}.000", "x") == "x: must be a whole number, on line 2"
 }
+
+test "leading zeros and a missing 0 don't change what .000 means" {
+  expect reading(each(".000", "-.000", "-0.000", "000.000"), "x") == "0"
+  expect reading("0400.000", "x") == "x: 0400.000 could mean 400 or 400000, on line 2"
+  expect reading("-9223372036854775808.000", "x") == reading("-9223372036854775808.00", "x")
+}
+
+test "a whole number with an exponent is read, as a script may write it" {
+  expect reading("4.000000e+03", "x") == "4000"
+  expect reading("4.000e+00", "x") == "4"
+  expect reading("0e+0", "x") == "0"
+}
+
+test "only a coordinate's .000 is a number's, wherever its column and its row are" {
+  start =
+    "\u{feff}\nNote, Y ,point,islet,group,X\r\n\"a\nb\",2000.000,1.000,4000.000,W,0.000\r\n\r\n"
+  survey = Survey.parse(start + "5.000,-3000.000,q,B,E,1000.000")
+  expect survey.sites() == sites_of([(0, 2000)], [(1000, -3000)])
+  expect survey.points[0].label() == "4000.000/1.000"
+  expect refusal(start + ",3.000,q,B,E,0") == "y: 3.000 could mean 3 or 3000, on line 6"
+}
