@@ -34,6 +34,7 @@
 - An island that both groups have points on is one islet of each, and naming one of the two never ignores the other.
 - Ignoring all of a group's islets moves all of that group's area, and the report has no second line.
 - The headings list the ignored islets in the order given, without their group, as in `Outer, Inner and Middle`. One that's named twice, in either form, counts once, in its first place.
+- A name in `--ignore` is read as `GROUP/ISLET` first, and as an islet's own name only if that doesn't fit exactly one islet. If West has an islet `East/Rock` and East has `Rock`, then `East/Rock` means East's. The other is `West/East/Rock`.
 - The first name in `--ignore` that's unknown or ambiguous is the one refused. Only if there's none are islets of both groups refused, even where no area would change sides. That message names the first islet given of each group.
 - Repeating `--area` or `--map` is a wrong option. A second `--exact` changes nothing.
 - Names are tidied, in the file and in `--ignore`, and then matched exactly, including their capitals. So `Rock` in one group and `rock` in the other are two islets, and points named `a` and `A` are two points. Tidying removes any kind of space around a name, leaves one plain space between words, drops soft hyphens and zero-width spaces, and joins each accent to its letter. Names can't be blank or hold control characters.

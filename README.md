@@ -13,6 +13,8 @@ The points are a UTF-8 CSV file, or `-` for standard input, with exactly two gro
     Westray,Holm,South Ness,4000,6000
     Eastmark,Long Isle,Spit,33000,8000
 
+The coast between two points isn't filled in, so points must be close together wherever the other group is near. Add the row `Westray,Skerry,Top,30000,20000` to examples/strait.csv, and Westray's waters run across Long Isle, between its Spit and its Cape.
+
 A coordinate may be from -1,000,000,000 to 1,000,000,000, and may have decimals if they're all zeros, as in `4000.0`, `4000.000` and `0.000`. But `1.000` to `999.000` are refused, with or without a sign, since the point could mark thousands:
 
     halfway: x: 400.000 could mean 400 or 400000, on line 2
@@ -48,16 +50,18 @@ The report for the command above includes:
     Area that changes sides if Lone Rock is ignored
       374.361417 km², from Westray to Eastmark
 
-Rocks in a cluster hide each other's influence, so ignore them together. Add the row `Westray,Little Rock,Top,52300,19400` to that file, and ignoring one of the two rocks moves only 7 or 8 km². But `--ignore "Lone Rock" --ignore "Little Rock"` gives:
+Rocks in a cluster hide each other's influence, so ignore them together. Add the row `Westray,Little Rock,Top,52300,19400` to examples/strait.csv, and ignoring one of the two rocks moves only 7 or 8 km². But `--ignore "Lone Rock" --ignore "Little Rock"` gives:
 
     Area that changes sides if Lone Rock and Little Rock are ignored
       382.427791 km², from Westray to Eastmark
+
+A name in `--ignore` is read as `GROUP/ISLET` first. If West has an islet `East/Rock` and East has `Rock`, then `East/Rock` means East's. The other is `West/East/Rock`.
 
 An islet that's named twice counts once, and the order changes only the headings. Islets of both groups are refused in one run, since waters could then change sides both ways.
 
 It exits with 1 if the points or the islets are refused, with 2 for a wrong option or a file that can't be read, and with 3 if the report or table couldn't be written.
 
-A million points along ordinary coasts take about 4 seconds, and ignoring thousands of islets takes about as long as ignoring one. Very long lines and masses of near ties are slower: lines with 90,000 stretches in all took 30 seconds, and with 220,000 took 90. 50,000 points in one straight row took 17.
+A million points along ordinary coasts take about 4 seconds, and ignoring thousands of islets takes about as long as ignoring one. Very long lines and masses of near ties are slower: lines with 90,000 stretches in all took 30 seconds, and with 220,000 took 90. The time for 50,000 points in one straight row depends on the study area: it was 2 seconds with the edges at ±370,000, and 100 with them at ±1,000,000,000. Coordinates that end in `.000` add about 2 seconds for a million points.
 
 ## Putting it on a map
 

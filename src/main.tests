@@ -958,3 +958,22 @@ test "other decimals are refused in the file, and all of them in --area" with sc
       == refused(2, "--area has to be an integer (see --help)")
   })
 }
+
+test "a name in --ignore is read as GROUP/ISLET first" with scenarios {
+  input = "group,islet,point,x,y\nWest,Holm,Ness,0,0\nWest,East/Rock,Top,2000,0\n"
+    + "East,Rock,Top,6000,0\nEast,Skerry,Top,10000,0\n"
+  (name, points, x) = each(
+    ("East/Rock", "East/Rock/Top,Skerry/Top", 6000),
+    ("West/East/Rock", "Holm/Ness,Rock/Top", 3000),
+  )
+  expected = """
+    shows,line,stretch,left,right,wkt
+    all,1,1,East/Rock/Top,Rock/Top,"LINESTRING (4000.000 0.000, 4000.000 4000.000)"
+    without,1,1,{points},"LINESTRING ({x}.000 0.000, {x}.000 4000.000)"
+
+    """
+  with_tool(() => {
+    expect run_command("- --area 0 0 10000 4000 --ignore {name} --map stretches", input)
+      == CommandResult { stdout: expected }
+  })
+}
