@@ -1,8 +1,7 @@
 # Notes
 
 ## Open questions
-- Should islets of both groups be ignored in one run, such as the two halves of an island that they share? For now that's refused. A group could then gain area though its own islet is ignored, against rule 5. Waters could also change sides both ways, and the report and the `moved` row have room for just one. To allow it, rule 5 needs new words, and the report and the table need a figure and a shape for each direction.
-- Should `--exact --exact` be a wrong option? The ticket on several islets says that repeating any option but `--ignore` "is still" wrong, but this one has always been accepted. It stays so, since that ticket also says that every report with one `--ignore` or none is as before.
+None.
 
 ## Rules that must always hold
 1. Every turning point is exactly as far from one group as from the other.
@@ -22,6 +21,7 @@
 ## Other rules
 - Only the listed points count. The coast between two of them isn't filled in.
 - For the rule on commas, the number of columns is the number of cells in the heading, however many lines that takes. A line ends in LF or CR LF, so a lone CR inside a cell doesn't start another.
+- The last row needs no line ending.
 - Coordinates stop at ±1,000,000,000 m, and any beyond that are refused.
 - Leading zeros don't change what a coordinate means, so `0400.000` is refused as `400.000` is. `.0` and `.000` are zero.
 - Points outside the study area still control the line inside it.
@@ -31,6 +31,7 @@
 - A loop that the study area's edge cuts is reported as the open lines that remain.
 - Lines can cross where four or more points are equally near. They're then joined so as to close loops. If loops around both groups share a stretch, the first group's loop gets it, and the other loop's stretches go to the lines around it. That loop then comes again in one piece after all the other lines, with its stretches marked as "also listed above".
 - Points of one group may share a position, and are then named together, as in `Calf/b = Holm/d`. An exactly repeated row counts once. One name for two positions on an islet is refused.
+- Points of one group with the same islet name are one islet, however far apart.
 - An island that both groups have points on is one islet of each, and naming one of the two never ignores the other.
 - Ignoring all of a group's islets moves all of that group's area, and the report has no second line.
 - The headings list the ignored islets in the order given, without their group, as in `Outer, Inner and Middle`. One that's named twice, in either form, counts once, in its first place.
@@ -40,6 +41,7 @@
 - Names are tidied, in the file and in `--ignore`, and then matched exactly, including their capitals. So `Rock` in one group and `rock` in the other are two islets, and points named `a` and `A` are two points. Tidying removes any kind of space around a name, leaves one plain space between words, drops soft hyphens and zero-width spaces, and joins each accent to its letter. Names can't be blank or hold control characters.
 - For rule 7, tidied names are compared letter for letter, in any alphabet. `Öja` clashes with `öja`, but not with `Oja`, and `Straße` doesn't clash with `STRASSE`. Greek σ and ς are one letter. Turkish capitals count beside the usual ones, so `I` clashes with both `i` and `ı`, and `İ` with `i`, but `Kır` and `Kir` are two names.
 - Areas are printed to the nearest square meter. The second group gets the rest, so that the two add up. The area that changes sides is rounded from its exact value, and so may differ by a square meter from the difference between the two tables.
+- Names go into the tables unaltered, even if they start with `=`.
 - A table's field is quoted only if it holds a comma or a quote mark. Its coordinates always have three decimals, and are rounded as in the report.
 - `--map stretches` has the report's order, direction and line numbers, and counts each line's stretches from 1. Loops marked "also listed above" have no rows, and with no stretches there's only the heading.
 - `--map waters` has the first group's row before the second's. `moved` comes last, under the ignored islets' group, even if it's empty. `km2` is the report's figure, and not the area of the rounded shape.
