@@ -404,3 +404,20 @@ test "only a coordinate's .000 is a number's, wherever its column and its row ar
   expect survey.points[0].label() == "4000.000/1.000"
   expect refusal(start + ",3.000,q,B,E,0") == "y: 3.000 could mean 3 or 3000, on line 6"
 }
+
+test "a missing column's message numbers an unused heading that's like it" {
+  expect refusal("group,isle,point,x,y\nW,A,p,1,0\n")
+    == "islet: there's no column with this name (no field matches 'isle (column 2)'), on line 2"
+}
+
+test "of several faults, joined rows are refused first, and then a point that could mark thousands" {
+  (blank, thousands) = ("W,,p,0,0\n", "W,A,q,1.000,0\n")
+  (lone_cr, ditto_marks) = ("E,B,r\r,2,0\n", "E,\",s,3,0\nE,\",t,4,0\n")
+  expect refusal(header + blank + thousands + ditto_marks) == joined_on(4)
+  expect refusal(header + blank + thousands + lone_cr) == "x: 1.000 could mean 1 or 1000, on line 3"
+  expect refusal(header + blank + lone_cr + thousands).starts_with("a CR isn't followed by an LF")
+
+  // The search for joined rows reads all of a file that has a quote.
+  expect refusal(header + "W,\"A\",p,0,0\n" + thousands + lone_cr)
+    .starts_with("a CR isn't followed by an LF")
+}
