@@ -1,6 +1,6 @@
 import sim
 import tasks
-import ./maps { Sketch, rectangle }
+import ./samples { Sketch, rectangle }
 import ./model
 import ./plane { Group, Site }
 

@@ -1,6 +1,6 @@
 import sim
 import tasks
-import ./maps { Lagoon, Sketch, rectangle, sites_of }
+import ./samples { Lagoon, Sketch, rectangle, sites_of }
 import ./model
 
 fn shares_of(sites: [Site], area: Rectangle) -> Shares {
@@ -64,7 +64,7 @@ test "every way for tied points to surround a place on the east or north edge" {
     var sites = List<Site>()
     for index, (x, y) in ring {
       group = Group.all.get(choice / 3.pow(index) % 3 - 1) else continue
-      sites.push(Site { at: maps.point(x, y), group })
+      sites.push(Site { at: samples.point(x, y), group })
     }
 
     check_against_model(sites, area)

@@ -1,4 +1,4 @@
-import ./maps { point, rectangle, sites_of }
+import ./samples { point, rectangle, sites_of }
 
 fn describe(pair: Pair, rivals: [(Int, Int)], area: Rectangle) -> Text {
   span = pair.controlled_span(sites_of(rivals, []), area) else return "nothing"

@@ -1,6 +1,6 @@
 import sim
 import tasks
-import ./maps
+import ./samples
 
 // The borders of the water on the left of a ring through these corners.
 fn ring_borders(corners: [(Int, Int)]) -> List<Border> {
@@ -8,8 +8,8 @@ fn ring_borders(corners: [(Int, Int)]) -> List<Border> {
     ((x, y), (next_x, next_y)) = (corners[index], corners[(index + 1) % corners.size])
     (east, north) = (next_x - x, next_y - y)
     Border {
-      start: maps.point(x, y).position(),
-      end: maps.point(next_x, next_y).position(),
+      start: samples.point(x, y).position(),
+      end: samples.point(next_x, next_y).position(),
       course: Course { east, north, level: 2 * (east * y - north * x) },
     }
   })
@@ -19,7 +19,7 @@ fn ring_borders(corners: [(Int, Int)]) -> List<Border> {
 fn describe(rings: [List<(Int, Int)>], more_places: [(Int, Int)] = []) -> List<Text> {
   corners = Set.of(rings.flat_map(ring => copy ring) + more_places).keys().sorted()
   names = corners.map(((x, y)) => "{x}{y}")
-  find(rings.flat_map(ring_borders), corners.map(((x, y)) => maps.point(x, y).position()))
+  find(rings.flat_map(ring_borders), corners.map(((x, y)) => samples.point(x, y).position()))
     .map(body => body.links.map(link => "{names[link.from]}-{names[link.to]}").join(" "))
 }
 
@@ -55,6 +55,6 @@ test "borders that are open, doubled or inside out stop the run" {
 
   sim.allow_panics(1)
   expect tasks.isolated(
-    () => find(wrong, corners.map(((x, y)) => maps.point(x, y).position()))
+    () => find(wrong, corners.map(((x, y)) => samples.point(x, y).position()))
   ) fails tasks.StopReport { .. }
 }

@@ -1,5 +1,5 @@
 import ./fraction { Fraction }
-import ./maps { Lagoon, Sketch, rectangle, sites_of, survey_of }
+import ./samples { Lagoon, Sketch, rectangle, sites_of, survey_of }
 import ./model
 import ./plane { Site }
 

@@ -1,5 +1,5 @@
 import random
-import ./maps { Sketch, point, rectangle, sites_of }
+import ./samples { Sketch, point, rectangle, sites_of }
 import ./model
 
 fn describe(sites: [Site], area: Rectangle) -> List<Text> {

@@ -1,6 +1,6 @@
 import random
 import ./fraction { Fraction }
-import ./maps { Lagoon, Sketch, rectangle, sites_of }
+import ./samples { Lagoon, Sketch, rectangle, sites_of }
 import ./model { Chart }
 import ./plane { Rectangle, Site }
 
@@ -84,9 +84,9 @@ test "each stretch is on one line, which closes or runs from edge to edge" (sket
 
 test "the same holds on a full grid, where lines often cross" (
   groups: [Group; 25],
-  edge: maps.Extent,
+  edge: samples.Extent,
 ) {
-  sites = maps.grid(groups, width: 5)
+  sites = samples.grid(groups, width: 5)
   area = rectangle(-1, -1, edge, 7)
   check_joining(halfway.find_stretches(sites, area), area)
 }
@@ -137,7 +137,10 @@ fn check_random_groups(take sites: List<Site>, area: Rectangle) {
 }
 
 test "each isolated islet gets its loop on a full grid" {
-  check_random_groups(maps.grid([Group.first; 36], width: 6), rectangle(-1, each(-1, 1, 2), 9, 11))
+  check_random_groups(
+    samples.grid([Group.first; 36], width: 6),
+    rectangle(-1, each(-1, 1, 2), 9, 11),
+  )
 }
 
 test "each isolated islet gets its loop where twelve points tie, on the area's edge or inside it" {
@@ -153,9 +156,9 @@ test "each isolated islet gets its loop where twelve points tie, on the area's e
 
 test "each isolated islet gets its loop, in every way to share out a small grid" {
   area = each(rectangle(-1, -1, 7, 5), rectangle(-1, 1, 7, 5), rectangle(1, 1, 5, 3))
-  chart = Chart(maps.grid([Group.first; 12], width: 4), area)
+  chart = Chart(samples.grid([Group.first; 12], width: 4), area)
   for choice in 0..1 << 12 {
     groups = List.filled_by(12, i => Group.all[(choice >> i) % 2])
-    check_loops(maps.grid(groups, width: 4), area, chart)
+    check_loops(samples.grid(groups, width: 4), area, chart)
   }
 }

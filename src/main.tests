@@ -1,7 +1,7 @@
 // These tests run the real main on a simulated machine.
 import server/scenarios { CommandResult, run_command, start_command }
 import ./audit { Audit, group_name }
-import ./maps { Lagoon, Sketch, rectangle, sites_of }
+import ./samples { Lagoon, Sketch, rectangle, sites_of }
 import ./plane { Site, max_coordinate }
 import ./survey { CoastalPoint, Islet }
 

@@ -1,4 +1,4 @@
-import ./maps { rectangle, sites_of }
+import ./samples { rectangle, sites_of }
 import ./plane { max_coordinate }
 
 test "two long coasts that face each other are divided into small patches" {

@@ -1,5 +1,5 @@
 import random
-import ./maps { Lagoon, Sketch, rectangle, sites_of, survey_of }
+import ./samples { Lagoon, Sketch, rectangle, sites_of, survey_of }
 import ./model
 import ./mosaic
 import ./plane { Rectangle, Site }
@@ -29,7 +29,7 @@ fn moved_without(rocks: [Site], others: [Site], area: Rectangle) -> List<Text> {
 // Squares that are two meters wide, around points at even coordinates. The first row is the
 // northernmost, and the first group has each #.
 fn squares(rows: [Str]) -> List<Site> {
-  maps.grid(
+  samples.grid(
     rows.reversed()
       .flat_map(row => row.char_list().map(c => if c == '#' { Group.first } else { Group.second })),
     rows[0].size,
@@ -126,7 +126,7 @@ test "the shapes match the model's on a full grid, where rings often touch" (
   is_cropped: Bool,
 ) {
   area = if is_cropped { rectangle(1, 1, 7, 8) } else { rectangle(-1, -1, 9, 9) }
-  check_against_model(shared_out(maps.grid([Group.first; 25], width: 5), seed), area, seed)
+  check_against_model(shared_out(samples.grid([Group.first; 25], width: 5), seed), area, seed)
 }
 
 test "the shapes match the model's where twelve points tie, inside the area or on its edge" (

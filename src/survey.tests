@@ -1,6 +1,6 @@
 import random
 import unicode
-import ./maps { point, sites_of }
+import ./samples { point, sites_of }
 
 const header = "group,islet,point,x,y\n"
 
@@ -88,7 +88,7 @@ test "a bad cell is refused with its line and column" {
 }
 
 test "points are refused just when the groups share a position, and otherwise all are kept" (
-  marks: maps.Marks,
+  marks: samples.Marks,
 ) {
   var text = header + "first,A,p,9,9\nsecond,A,q,-9,-9\n", sites = sites_of([(9, 9)], [(-9, -9)])
   for index, (x, y, group) in marks {
