@@ -7,7 +7,7 @@ import ./lines { Line }
 import ./meaning { Place }
 import ./plane { Group, Point, Rectangle }
 import ./survey { Islets, Survey }
-import ./waters
+import ./area_formula
 
 // `lines` has each stretch once, and `overlapping` has the further loops that those stretches make.
 // `labels` names the coastal points that the division was drawn from.
@@ -24,7 +24,7 @@ pub data Division {
 pub fn divide(coasts: Survey, area: Rectangle) -> Division {
   claim result.shares.add_up_to(area)
   claim every group: Group {
-    result.shares.of(group).equals(waters.area_of(group, result.lines, coasts.sites(), area))
+    result.shares.of(group).equals(area_formula.area_of(group, result.lines, coasts.sites(), area))
   }
 
   // All that's on a line is halfway, and all that's halfway is on a line.
@@ -58,7 +58,7 @@ pub fn divide(coasts: Survey, area: Rectangle) -> Division {
       and every stretch in ring.stretches { lines.times_listed(stretch, result.lines) > 0 }
   }
 
-  claim (result.corner_owner == :first) == waters.has_corner(:first, coasts.sites(), area)
+  claim (result.corner_owner == :first) == area_formula.has_corner(:first, coasts.sites(), area)
   claim identical(result.labels, coasts.labels())
 
   sites = coasts.sites()

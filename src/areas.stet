@@ -4,7 +4,7 @@ import ./halfway { Stretch }
 import ./lines { Line }
 import ./plane { Group, Point, Position, Rectangle, Site }
 import ./ratio { Ratio }
-import ./waters
+import ./area_formula
 
 // Square meters for each group.
 pub data Shares { first: Fraction, second: Fraction }
@@ -40,7 +40,7 @@ pub fn measure(traced: [Line], sites: [Site], area: Rectangle) -> Shares {
   proved require plane.are_apart(sites)
   claim result.add_up_to(area)
   claim every group: Group {
-    result.of(group).equals(waters.area_of(group, traced, sites, area))
+    result.of(group).equals(area_formula.area_of(group, traced, sites, area))
   }
 
   var first = starting_area(:first, sites, area)
@@ -49,22 +49,22 @@ pub fn measure(traced: [Line], sites: [Site], area: Rectangle) -> Shares {
   // Taken in the order of the line, much of each term's denominator cancels with the next one's.
   // In `both` all of it does, so that's far quicker to keep than the second group's own sum.
   for i, line in traced {
-    spec own = waters.area_of(:first, traced[..i], sites, area)
-    spec other = waters.area_of(:second, traced[..i], sites, area)
+    spec own = area_formula.area_of(:first, traced[..i], sites, area)
+    spec other = area_formula.area_of(:second, traced[..i], sites, area)
 
     invariant first.equals(own) and both.equals(own.plus(other))
 
     for j, stretch in line.stretches {
-      spec own_so_far = waters.along(line.stretches[..j], own, :first, area)
-      spec other_so_far = waters.along(line.stretches[..j], other, :second, area)
+      spec own_so_far = area_formula.along(line.stretches[..j], own, :first, area)
+      spec other_so_far = area_formula.along(line.stretches[..j], other, :second, area)
 
       invariant first.equals(own_so_far) and both.equals(own_so_far.plus(other_so_far))
 
       proof ratio.sums_regroup(
         own_so_far,
         other_so_far,
-        waters.added_by(stretch, :first, area),
-        waters.added_by(stretch, :second, area),
+        area_formula.added_by(stretch, :first, area),
+        area_formula.added_by(stretch, :second, area),
       )
       term = correction(:first, stretch, area)
       first = first.add(term)
@@ -79,8 +79,8 @@ pub fn measure(traced: [Line], sites: [Site], area: Rectangle) -> Shares {
     first,
     second,
     area.square_meters(),
-    waters.area_of(:first, traced, sites, area),
-    waters.area_of(:second, traced, sites, area),
+    area_formula.area_of(:first, traced, sites, area),
+    area_formula.area_of(:second, traced, sites, area),
   )
   Shares { first, second }
 }
@@ -88,7 +88,7 @@ pub fn measure(traced: [Line], sites: [Site], area: Rectangle) -> Shares {
 // All of the area if the group has the southern end of its east edge, and otherwise none.
 fn starting_area(group: Group, sites: [Site], area: Rectangle) -> Fraction {
   proved require plane.are_apart(sites)
-  claim result.equals(waters.area_of(group, [], sites, area))
+  claim result.equals(area_formula.area_of(group, [], sites, area))
 
   Fraction.whole(if corner_owner(group, sites, area) == group { area.square_meters() } else { 0 })
 }
@@ -97,7 +97,7 @@ fn starting_area(group: Group, sites: [Site], area: Rectangle) -> Fraction {
 // that's nearer just north of that corner, and then just west of there.
 pub fn corner_owner(viewer: Group, sites: [Site], area: Rectangle) -> Group {
   proved require plane.are_apart(sites)
-  claim (result == viewer) == waters.has_corner(viewer, sites, area)
+  claim (result == viewer) == area_formula.has_corner(viewer, sites, area)
 
   view = area.seen_by(viewer)
   nearest = sites.min_by(site => rank_at_corner(site.at.seen_by(viewer), view))
@@ -114,7 +114,7 @@ fn rank_at_corner(point: Point, view: Rectangle) -> (Int, Int, Int) {
 // study area's edges only the east one adds to that, and `measure` starts as if it had one owner.
 // This is a stretch's own part of the integral, plus the change of owner that it makes there.
 fn correction(group: Group, stretch: Stretch, area: Rectangle) -> Fraction {
-  claim result.equals(waters.added_by(stretch, group, area))
+  claim result.equals(area_formula.added_by(stretch, group, area))
 
   (start, end, view) =
     (stretch.start.seen_by(group), stretch.end.seen_by(group), area.seen_by(group))
@@ -126,7 +126,7 @@ fn correction(group: Group, stretch: Stretch, area: Rectangle) -> Fraction {
 
 // Where the line meets the east edge, the edge's part of the integral from there northward.
 fn handed_over(place: Position, view: Rectangle) -> Fraction {
-  claim result.equals(waters.band_north_of(place, view))
+  claim result.equals(area_formula.band_north_of(place, view))
 
   if place.x.is_exactly(view.east) and not place.y.is_exactly(view.south) {
     Fraction.whole(view.north).sub(place.y).mul(Fraction.whole(view.width()))
