@@ -2,7 +2,7 @@
 import ./areas { Shares }
 import ./bisector { Pair }
 import ./fraction { Fraction }
-import ./halfway { Stretch }
+import ./stretch_search { Stretch }
 import ./lines { Line }
 import ./meaning { Place }
 import ./plane { Group, Point, Rectangle }
@@ -33,7 +33,7 @@ pub fn divide(coasts: Survey, area: Rectangle) -> Division {
   }
 
   claim every pair: Pair {
-    if halfway.needs_stretch(pair, coasts.sites(), area) {
+    if stretch_search.needs_stretch(pair, coasts.sites(), area) {
       any line in result.lines {
         any stretch in line.stretches { stretch.controls == pair }
       }
@@ -62,7 +62,7 @@ pub fn divide(coasts: Survey, area: Rectangle) -> Division {
   claim identical(result.labels, coasts.labels())
 
   sites = coasts.sites()
-  stretches = halfway.find_stretches(sites, area)
+  stretches = stretch_search.find_stretches(sites, area)
   traced = lines.join(stretches)
   proof lines.joining_leaves_loose_ends_alone(traced, stretches)
   Division {

@@ -1,6 +1,6 @@
 // What "a group's area" means: the integral of (x - west) dy around its waters, on its own view of
 // the map. That this is their area is Green's theorem, which isn't proved here. None of this runs.
-import ./halfway { Stretch }
+import ./stretch_search { Stretch }
 import ./lines { Line }
 import ./plane { Group, Point, Position, Rectangle, Site }
 import ./ratio { Ratio }

@@ -1,6 +1,6 @@
 // Measures, exactly, how the halfway line shares out the study area.
 import ./fraction { Fraction }
-import ./halfway { Stretch }
+import ./stretch_search { Stretch }
 import ./lines { Line }
 import ./plane { Group, Point, Position, Rectangle, Site }
 import ./ratio { Ratio }

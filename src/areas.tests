@@ -6,7 +6,7 @@ import ./model
 fn shares_of(sites: [Site], area: Rectangle) -> Shares {
   proved require plane.are_apart(sites)
 
-  measure(lines.join(halfway.find_stretches(sites, area)), sites, area)
+  measure(lines.join(stretch_search.find_stretches(sites, area)), sites, area)
 }
 
 fn describe(first: [(Int, Int)], second: [(Int, Int)], area: Rectangle) -> Text {
@@ -45,9 +45,9 @@ test "each group's area matches the model's where there are loops" (lagoon: Lago
 
 test "a line that doesn't share out the area between the sites stops the run" {
   (left, right, square) = ([(2, 5)], [(8, 5)], rectangle(0, 0, 10, 10))
-  right_line = lines.join(halfway.find_stretches(sites_of(left, right), square))
-  backward = lines.join(halfway.find_stretches(sites_of(right, left), square))
-  short = lines.join(halfway.find_stretches(sites_of(left, right), rectangle(0, 1, 10, 10)))
+  right_line = lines.join(stretch_search.find_stretches(sites_of(left, right), square))
+  backward = lines.join(stretch_search.find_stretches(sites_of(right, left), square))
+  short = lines.join(stretch_search.find_stretches(sites_of(left, right), rectangle(0, 1, 10, 10)))
   wrong_line = each(List<Line>(), right_line + right_line, backward, short)
 
   sim.allow_panics(1)

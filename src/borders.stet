@@ -1,7 +1,7 @@
 // Finds the straight borders of a group's waters: the stretches, and its part of the area's edge.
 import ./analysis { Division }
 import ./bisector { Pair }
-import ./halfway { Stretch }
+import ./stretch_search { Stretch }
 import ./lines { Line }
 import ./meaning { Place }
 import ./plane { Group, Point, Position, Rectangle }

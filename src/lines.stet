@@ -1,5 +1,5 @@
 // Joins stretches end to end, into open lines and closed loops.
-import ./halfway { Stretch }
+import ./stretch_search { Stretch }
 import ./plane { Group, Position, Rectangle }
 
 part proofs/lines

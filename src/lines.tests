@@ -5,7 +5,7 @@ import ./model { Chart }
 import ./plane { Rectangle, Site }
 
 fn lines_between(first: [(Int, Int)], second: [(Int, Int)]) -> List<Line> {
-  join(halfway.find_stretches(sites_of(first, second), rectangle(-20, -20, 20, 20)))
+  join(stretch_search.find_stretches(sites_of(first, second), rectangle(-20, -20, 20, 20)))
 }
 
 fn route(line: Line) -> Text {
@@ -41,7 +41,7 @@ test "a loop that touches other lines stays a loop, whichever group is first" {
 test "a line that leaves the area at a loop's corner doesn't break the loop" {
   first: List<(Int, Int)> = [(2, 2), (4, 0), (6, 0), (6, 2), (6, 4), (4, 4)]
   second: List<(Int, Int)> = [(4, 2), (2, 0), (0, 0), (0, 2), (0, 4), (2, 4)]
-  lines = join(halfway.find_stretches(sites_of(first, second), rectangle(-1, 1, 7, 5)))
+  lines = join(stretch_search.find_stretches(sites_of(first, second), rectangle(-1, 1, 7, 5)))
   expect lines.map(line => (route(line), line.enclosed_group())) == [
     ("(3, 5) (3, 3) (5, 3) (5, 1) (3, 1)", none),
     ("(1, 1) (3, 1) (3, 3) (1, 3) (1, 1)", :first),
@@ -49,7 +49,7 @@ test "a line that leaves the area at a loop's corner doesn't break the loop" {
 }
 
 test "a loop that the area's edges cut becomes open lines" {
-  stretches = halfway.find_stretches(sites_of([(0, 0)], cross(4)), rectangle(-1, -9, 1, 9))
+  stretches = stretch_search.find_stretches(sites_of([(0, 0)], cross(4)), rectangle(-1, -9, 1, 9))
   expect join(stretches).map(route) == ["(-1, -2) (1, -2)", "(1, 2) (-1, 2)"]
 }
 
@@ -79,7 +79,7 @@ fn check_joining(stretches: [Stretch], area: Rectangle) {
 }
 
 test "each stretch is on one line, which closes or runs from edge to edge" (sketch: Sketch) {
-  check_joining(halfway.find_stretches(sketch.sites(), sketch.area()), sketch.area())
+  check_joining(stretch_search.find_stretches(sketch.sites(), sketch.area()), sketch.area())
 }
 
 test "the same holds on a full grid, where lines often cross" (
@@ -88,12 +88,12 @@ test "the same holds on a full grid, where lines often cross" (
 ) {
   sites = samples.grid(groups, width: 5)
   area = rectangle(-1, -1, edge, 7)
-  check_joining(halfway.find_stretches(sites, area), area)
+  check_joining(stretch_search.find_stretches(sites, area), area)
 }
 
 // The model's bodies of water have their loops, and each loop names the group that it encloses.
 fn check_loops(sites: [Site], area: Rectangle, chart: Chart) {
-  joined = join(halfway.find_stretches(sites, area))
+  joined = join(stretch_search.find_stretches(sites, area))
   overlapping = overlapping_loops(joined)
   loops = joined.filter(line => line.is_closed()) + overlapping
   found = loops.map(line => {
@@ -132,7 +132,7 @@ fn check_random_groups(take sites: List<Site>, area: Rectangle) {
   for _ in 0..300 {
     for edit site in sites { site.group = Group.all[rng.below(2)] }
     check_loops(sites, area, chart)
-    check_joining(halfway.find_stretches(sites, area), area)
+    check_joining(stretch_search.find_stretches(sites, area), area)
   }
 }
 

@@ -1,7 +1,7 @@
 // Writes the tables for a mapping program: CSV, with shapes in WKT.
 import csv
 import ./analysis { Division, Influence }
-import ./halfway { Stretch }
+import ./stretch_search { Stretch }
 import ./lines
 import ./plane { Group, Position }
 import ./report { SquareKilometers, meters, names_at }

@@ -6,7 +6,7 @@ import ./patches { Patch }
 import ./plane { Point, Position, Rectangle, Site }
 import ./ratio { Ratio }
 
-part proofs/halfway
+part proofs/stretch_search
 
 // A straight part of the line, and the two points that are nearest all along it. The first group
 // is on the left on the way from `start` to `end`, which are never the same place.

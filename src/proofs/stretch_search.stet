@@ -1,4 +1,4 @@
-part of halfway
+part of stretch_search
 
 spec fn controls(pair: Pair, t: Ratio, sites: [Site], area: Rectangle) -> Bool {
   opaque
