@@ -19,7 +19,7 @@ pub data Division {
   shares: Shares,
   corner_owner: Group,
   labels: Map<Point, List<Text>>,
-} where every line in lines { line.is_closed() or line.crosses(area) }
+} where every line in lines { line.is_closed() or line.runs_edge_to_edge(area) }
 
 pub fn divide(coasts: Survey, area: Rectangle) -> Division {
   claim result.shares.add_up_to(area)

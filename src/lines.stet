@@ -14,7 +14,7 @@ pub fn Line.start(self) -> Position { @stretches[0].start }
 pub fn Line.end(self) -> Position { @stretches[@stretches.size - 1].end }
 pub fn Line.is_closed(self) -> Bool { @start() == @end() }
 
-pub fn Line.crosses(self, area: Rectangle) -> Bool {
+pub fn Line.runs_edge_to_edge(self, area: Rectangle) -> Bool {
   area.has_on_edge(@start()) and area.has_on_edge(@end())
 }
 

@@ -53,11 +53,11 @@ test "a loop that the area's edges cut becomes open lines" {
   expect join(stretches).map(route) == ["(-1, -2) (1, -2)", "(1, 2) (-1, 2)"]
 }
 
-test "a line doesn't cross the area if either end stops short of the edge" {
+test "a line doesn't run from edge to edge if either end stops short" {
   [line] = lines_between([(-1, 0)], [(1, 0)]) else panic("expected one line")
-  expect line.crosses(rectangle(-9, -20, 9, 20))
-  expect not line.crosses(rectangle(-9, -21, 9, 20))
-  expect not line.crosses(rectangle(-9, -20, 9, 21))
+  expect line.runs_edge_to_edge(rectangle(-9, -20, 9, 20))
+  expect not line.runs_edge_to_edge(rectangle(-9, -21, 9, 20))
+  expect not line.runs_edge_to_edge(rectangle(-9, -20, 9, 21))
 }
 
 fn is_on_edge(place: Position, area: Rectangle) -> Bool {

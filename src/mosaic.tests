@@ -1,5 +1,6 @@
 // A slow, plain model of the map's shapes. It glues the model's convex tiles together, and writes
-// the result in the ticket's form. Only the arithmetic of fractions is shared with the code.
+// the result in the one form that NOTES.md gives a shape. Only the arithmetic of fractions is
+// shared with the code.
 import ./fraction { Fraction }
 import ./model { Tile }
 import ./plane { Position }

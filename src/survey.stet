@@ -5,7 +5,8 @@ import ./plane { Coordinate, Group, Point, Site }
 
 pub data CoastalPoint { group: Group, islet: Text, name: Text, at: Point }
 
-// An island that the groups share counts as one islet of each.
+// All of one group's points that have the same islet name, however far apart they are. So an island
+// that the groups share is one islet of each.
 pub data Islet { group: Group, name: Text }
 
 // Some of one group's islets, in the order that they were first named.
