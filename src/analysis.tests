@@ -1,8 +1,8 @@
 import sim
 import tasks
-import ./samples { Sketch, rectangle }
+import ./samples { Sketch, csv_of, has_both_groups, on_islets, rectangle }
 import ./model
-import ./plane { Group, Site }
+import ./plane { Group }
 
 test "ignoring a group's only islet moves all of its area" {
   coasts = Survey.parse("group,islet,point,x,y\nW,Holm,a,0,5\nE,Rock,b,7,5\n")
@@ -16,17 +16,12 @@ test "the area that changes sides is what the other group gains in the model" (
   owner: Group,
 ) {
   (sites, area) = (sketch.sites(), sketch.area())
-  if Set.of(sites.map(site => site.group)).size < 2 { return }
+  if not has_both_groups(sites) { return }
 
-  var text = "group,islet,point,x,y\n", kept = List<Site>(), owned = 0
-  for index, site in sites {
-    if site.group == owner { owned += 1 }
-    islet = if site.group == owner and owned % 2 == 1 { "Rock" } else { "Main" }
-    if islet == "Main" { kept.push(site) }
-    text.add("{site.group.name},{islet},{index},{site.at.x},{site.at.y}\n")
-  }
-
-  coasts = Survey.parse(text)
+  // Every other one of the owner's points is on the ignored islet.
+  rocks = sites.filter(site => site.group == owner).chunks(2).map(pair => pair[0])
+  kept = sites.filter(site => not rocks.has(site))
+  coasts = Survey.parse(csv_of(on_islets(sites, rocks)))
   moved = influence(coasts.find_islets(["Rock"]), coasts, area, divide(coasts, area).shares).moved
   other = owner.other()
   expect moved == model.area_of(other, kept, area).sub(model.area_of(other, sites, area))

@@ -5,12 +5,8 @@ import ./fraction { Fraction }
 import ./model
 import ./mosaic
 import ./plane { Group, Point, Position, Rectangle, Site }
+import ./samples { group_name }
 import ./survey { CoastalPoint, Islet }
-
-pub table group_name(group: Group) -> Str {
-  :first  => "Westray"
-  :second => "Eastmark"
-}
 
 // What a report was asked for.
 pub data Audit { points: List<CoastalPoint>, area: Rectangle, is_exact: Bool }

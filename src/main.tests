@@ -1,7 +1,7 @@
 // These tests run the real main on a simulated machine.
 import server/scenarios { CommandResult, run_command, start_command }
-import ./audit { Audit, group_name }
-import ./samples { Lagoon, Sketch, rectangle, sites_of }
+import ./audit { Audit }
+import ./samples { Lagoon, Sketch, csv_of, group_name, has_both_groups, rectangle, sites_of }
 import ./plane { Site, max_coordinate }
 import ./survey { CoastalPoint, Islet }
 
@@ -154,11 +154,7 @@ fn named_points(sites: [Site]) -> List<CoastalPoint> {
 // islets in the opposite order.
 fn audit_report(sites: [Site], area: Rectangle, choice: Int, is_exact: Bool, more: [u8] = []) {
   points = named_points(sites)
-  var input = "group,islet,point,x,y\n"
-  for point in points {
-    input.add("{group_name(point.group)},{point.islet},{point.name},{point.at.x},{point.at.y}\n")
-  }
-
+  input = csv_of(points)
   chosen = points[choice % points.size]
   own = points.filter(point => point.group == chosen.group)
   ignored = ([chosen] + more.map(pick => own[Int(pick) % own.size])).map(point => Islet {
@@ -183,9 +179,7 @@ fn audit_report(sites: [Site], area: Rectangle, choice: Int, is_exact: Bool, mor
 
 test "the report matches the model" (sketch: Sketch, choice: u8, is_exact: Bool) with scenarios {
   sites = sketch.sites()
-  if sites.any(site => site.group != sites[0].group) {
-    audit_report(sites, sketch.area(), choice, is_exact)
-  }
+  if has_both_groups(sites) { audit_report(sites, sketch.area(), choice, is_exact) }
 }
 
 test "a report with loops matches the model" (lagoon: Lagoon, choice: u8, is_exact: Bool)
@@ -202,9 +196,7 @@ test "the report without several islets matches the model" (
   more: Picks,
 ) with scenarios {
   sites = sketch.sites()
-  if sites.any(site => site.group != sites[0].group) {
-    audit_report(sites, sketch.area(), choice, is_exact, more)
-  }
+  if has_both_groups(sites) { audit_report(sites, sketch.area(), choice, is_exact, more) }
 }
 
 test "the report without several islets matches the model where there are loops" (

@@ -1,7 +1,7 @@
 // Small maps for the tests of the other modules.
 import random
 import ./plane { Group, Point, Rectangle, Site, max_coordinate }
-import ./survey { Survey }
+import ./survey { CoastalPoint, Survey }
 
 pub fn point(x: Int, y: Int) -> Point { Point { x, y } }
 
@@ -79,15 +79,36 @@ pub fn grid(groups: [Group], width: Int) -> List<Site> {
   })
 }
 
-// The sites as a survey, if both groups have one. Each is on the islet Rock or the islet Main.
-pub fn survey_of(sites: [Site], rocks: [Site] = []) -> Survey? {
-  if Set.of(sites.map(site => site.group)).size < 2 { return none }
+pub const header = "group,islet,point,x,y\n"
 
-  var text = "group,islet,point,x,y\n"
-  for index, site in sites.sorted_by(site => site.group is :second) {
-    islet = if rocks.has(site) { "Rock" } else { "Main" }
-    text.add("{site.group.name},{islet},{index},{site.at.x},{site.at.y}\n")
+pub table group_name(group: Group) -> Str {
+  :first  => "Westray"
+  :second => "Eastmark"
+}
+
+// A file that has the points in this order.
+pub fn csv_of(points: [CoastalPoint]) -> Text {
+  var text = copy header
+  for each in points {
+    text.add("{group_name(each.group)},{each.islet},{each.name},{each.at.x},{each.at.y}\n")
   }
 
-  Survey.parse(text)
+  text
 }
+
+// Each site is on the islet Rock or the islet Main.
+pub fn on_islets(sites: [Site], rocks: [Site]) -> List<CoastalPoint> {
+  List.filled_by(sites.size, index => {
+    site = sites[index]
+    islet = if rocks.has(site) { "Rock" } else { "Main" }
+    CoastalPoint { group: site.group, islet, name: "{index}", at: site.at }
+  })
+}
+
+// The sites as a survey, if both groups have one.
+pub fn survey_of(sites: [Site], rocks: [Site] = []) -> Survey? {
+  if not has_both_groups(sites) { return none }
+  Survey.parse(csv_of(on_islets(sites.sorted_by(site => site.group is :second), rocks)))
+}
+
+pub fn has_both_groups(sites: [Site]) -> Bool { sites.any(site => site.group != sites[0].group) }

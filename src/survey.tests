@@ -1,8 +1,6 @@
 import random
 import unicode
-import ./samples { point, sites_of }
-
-const header = "group,islet,point,x,y\n"
+import ./samples { csv_of, header, on_islets, point, sites_of }
 
 fn refusal(text: Str) -> Text {
   _ = Survey.parse(text) catch e { return e.reason }
@@ -90,12 +88,9 @@ test "a bad cell is refused with its line and column" {
 test "points are refused just when the groups share a position, and otherwise all are kept" (
   marks: samples.Marks,
 ) {
-  var text = header + "first,A,p,9,9\nsecond,A,q,-9,-9\n", sites = sites_of([(9, 9)], [(-9, -9)])
-  for index, (x, y, group) in marks {
-    text.add("{group.name},B,{index},{x},{y}\n")
-    sites.push(Site { at: point(x, y), group })
-  }
-
+  sites =
+    sites_of([(9, 9)], [(-9, -9)]) + marks.map(((x, y, group)) => Site { at: point(x, y), group })
+  text = csv_of(on_islets(sites, rocks: sites[..2]))
   if sites.any(one => sites.any(other => one.at == other.at and one.group != other.group)) {
     expect refusal(text).starts_with("both groups have a point at")
   } else {
