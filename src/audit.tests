@@ -2,7 +2,7 @@
 // map's tables have to hold. It rounds and writes numbers by itself, so that it shares none of that
 // with src/report.stet.
 import ./fraction { Fraction }
-import ./model
+import ./model { is_west_of }
 import ./mosaic
 import ./plane { Group, Point, Position, Rectangle, Site }
 import ./samples { group_name }
@@ -132,11 +132,6 @@ fn Audit.check_line(self, block: Str, number: Int, sides: [Side], is_repeat: Boo
 }
 
 fn is_loop(sides: [Side]) -> Bool { sides[0].start == sides[sides.size - 1].end }
-
-// Due south counts as west.
-fn is_west_of(a: Position, b: Position) -> Bool {
-  a.x.is_below(b.x) or (a.x == b.x and a.y.is_below(b.y))
-}
 
 fn Audit.area_rows(self, suffix: Str) -> List<Text> {
   first = @area_of(:first)

@@ -1,6 +1,6 @@
 import random
 import ./fraction { Fraction }
-import ./samples { Lagoon, Sketch, rectangle, sites_of }
+import ./samples { Lagoon, Sketch, pick, rectangle, sites_of }
 import ./model { Chart }
 import ./plane { Rectangle, Site }
 
@@ -130,7 +130,7 @@ fn check_random_groups(take sites: List<Site>, area: Rectangle) {
   chart = Chart(sites, area)
   var rng = random.new(1)
   for _ in 0..300 {
-    for edit site in sites { site.group = Group.all[rng.below(2)] }
+    for edit site in sites { site.group = pick(Group.all, edit rng) }
     check_loops(sites, area, chart)
     check_joining(stretch_search.find_stretches(sites, area), area)
   }

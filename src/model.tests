@@ -3,6 +3,11 @@
 import ./fraction { Fraction }
 import ./plane { Group, Point, Position, Rectangle, Site }
 
+// Due south counts as west. This checks `Position.is_before`, and so doesn't call it.
+pub fn is_west_of(a: Position, b: Position) -> Bool {
+  a.x.is_below(b.x) or (a.x == b.x and a.y.is_below(b.y))
+}
+
 // The places where a * x + b * y <= c.
 data HalfPlane { a: i128, b: i128, c: i128 }
 

@@ -2,7 +2,7 @@
 // the result in the one form that NOTES.md gives a shape. Only the arithmetic of fractions is
 // shared with the code.
 import ./fraction { Fraction }
-import ./model { Tile }
+import ./model { Tile, is_west_of }
 import ./plane { Position }
 
 // It ends by repeating its first place.
@@ -42,7 +42,7 @@ fn cut_at(corners: [Position], tile: Tile) -> Tile {
   var pieces = Set<(Position, Position)>()
   for (a, b) in tile {
     var stops = corners.filter(place => is_between(a, place, b))
-    stops.sort_with((one, other) => is_before(one, other) == is_before(a, b))
+    stops.sort_with((one, other) => is_west_of(one, other) == is_west_of(a, b))
     route = [a] + stops + [b]
     for i in 1..route.size { pieces.add((route[i - 1], route[i])) }
   }
@@ -51,7 +51,8 @@ fn cut_at(corners: [Position], tile: Tile) -> Tile {
 }
 
 fn is_between(a: Position, place: Position, b: Position) -> Bool {
-  ((is_before(a, place) and is_before(place, b)) or (is_before(b, place) and is_before(place, a)))
+  ((is_west_of(a, place) and is_west_of(place, b))
+      or (is_west_of(b, place) and is_west_of(place, a)))
     and b.x.sub(a.x).mul(place.y.sub(a.y)) == b.y.sub(a.y).mul(place.x.sub(a.x))
 }
 
@@ -88,18 +89,14 @@ fn rings_along(border: [(Position, Position)]) -> List<List<Position>> {
 }
 
 fn written(places: [Position]) -> Ring {
-  west = places.find_where(place => not places.any(other => is_before(other, place)))
+  west = places.find_where(place => not places.any(other => is_west_of(other, place)))
     else panic("a ring has landmarks")
   places[west..] + places[..west + 1]
 }
 
-fn is_before(a: Position, b: Position) -> Bool {
-  a.x.is_below(b.x) or (a.x == b.x and a.y.is_below(b.y))
-}
-
 fn is_ring_before(a: Ring, b: Ring) -> Bool {
   for i in 0..min(a.size, b.size) {
-    if a[i] != b[i] { return is_before(a[i], b[i]) }
+    if a[i] != b[i] { return is_west_of(a[i], b[i]) }
   }
 
   a.size < b.size

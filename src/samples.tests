@@ -14,6 +14,8 @@ pub fn sites_of(first: [(Int, Int)], second: [(Int, Int)]) -> List<Site> {
     + second.map(((x, y)) => Site { at: point(x, y), group: :second })
 }
 
+pub fn pick<T: Copy>(choices: [T], edit rng: random.Rng) -> T { choices[rng.below(choices.size)] }
+
 // A generated map. Its grid is small, so that it's full of ties: points in a row or on one circle,
 // and lines through the area's corners or along its edges.
 pub data Sketch { marks: Marks, corner: (Corner, Corner), size: (Extent, Extent), zoom: Zoom }

@@ -1,5 +1,5 @@
 import random
-import ./samples { Lagoon, Sketch, rectangle, sites_of, survey_of }
+import ./samples { Lagoon, Sketch, pick, rectangle, sites_of, survey_of }
 import ./model
 import ./mosaic
 import ./plane { Rectangle, Site }
@@ -118,7 +118,7 @@ test "the shapes match the model's where there are loops" (lagoon: Lagoon, seed:
 
 fn shared_out(sites: [Site], seed: u64) -> List<Site> {
   var rng = random.new(seed)
-  sites.map(site => Site { ..site, group: Group.all[rng.below(2)] })
+  sites.map(site => Site { ..site, group: pick(Group.all, edit rng) })
 }
 
 test "the shapes match the model's on a full grid, where rings often touch" (

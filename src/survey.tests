@@ -1,6 +1,6 @@
 import random
 import unicode
-import ./samples { csv_of, header, on_islets, point, sites_of }
+import ./samples { csv_of, header, on_islets, pick, point, sites_of }
 
 fn refusal(text: Str) -> Text {
   _ = Survey.parse(text) catch e { return e.reason }
@@ -110,12 +110,12 @@ fn disguised(text: Str, edit rng: random.Rng) -> Text {
   var written = ""
   for c in " {text} ".chars {
     if c == ' ' {
-      for _ in 0..1 + rng.below(2) { written.push_char(gaps[rng.below(gaps.size)]) }
+      for _ in 0..1 + rng.below(2) { written.push_char(pick(gaps, edit rng)) }
     } else {
       written.add(if rng.below(2) == 0 { unicode.nfd("{c}") } else { "{c}" })
     }
 
-    if rng.below(4) == 0 { written.push_char(marks[rng.below(marks.size)]) }
+    if rng.below(4) == 0 { written.push_char(pick(marks, edit rng)) }
   }
 
   written
@@ -155,8 +155,8 @@ const look_alikes: List<List<List<Text>>> = [
 
 // A name of two letters, each of which is one of `letters`.
 fn draw_name(letters: [List<Text>], edit rng: random.Rng) -> (Text, Text) {
-  first = letters[rng.below(letters.size)][rng.below(2)]
-  (first, letters[rng.below(letters.size)][rng.below(2)])
+  first = pick(pick(letters, edit rng), edit rng)
+  (first, pick(pick(letters, edit rng), edit rng))
 }
 
 fn is_recased(one: (Text, Text), other: (Text, Text), letters: [List<Text>]) -> Bool {
@@ -171,7 +171,7 @@ test "a file is refused just when two groups, or a group's islets, differ only i
   seed: u64,
 ) {
   var rng = random.new(seed)
-  letters = look_alikes[rng.below(look_alikes.size)]
+  letters = pick(look_alikes, edit rng)
   groups = [draw_name(letters, edit rng), draw_name(letters, edit rng)]
   if groups[0] == groups[1] { return }
 
@@ -226,9 +226,9 @@ fn plain_answer(typed: [Text], islets: [(Text, Text)]) -> Text {
 
 test "islets are found as a plain search finds them, even with slashes in their names" (seed: u64) {
   var rng = random.new(seed), islets = List<(Text, Text)>()
-  groups = ["W", ["E", "W/a"][rng.below(2)]]
+  groups = ["W", pick(["E", "W/a"], edit rng)]
   for index in 0..2 + rng.below(8) {
-    islets.push_unique((groups[index % 2], ["a", "b", "c", "a/b", "W/a", "E/b"][rng.below(6)]))
+    islets.push_unique((groups[index % 2], pick(["a", "b", "c", "a/b", "W/a", "E/b"], edit rng)))
   }
 
   rng.shuffle(edit islets)
@@ -240,7 +240,7 @@ test "islets are found as a plain search finds them, even with slashes in their 
 
   survey = Survey.parse(text)
   for _ in 0..20 {
-    typed = List.filled_by(1 + rng.below(4), _ => names[rng.below(names.size)])
+    typed = List.filled_by(1 + rng.below(4), _ => pick(names, edit rng))
     answer = {
       found = survey.find_islets(typed)
       "{survey.name_of(found.group)}: {found.names.keys().join(", ")}"
@@ -251,8 +251,6 @@ test "islets are found as a plain search finds them, even with slashes in their 
     expect answer == plain_answer(typed, islets)
   }
 }
-
-fn pick(choices: [Text], edit rng: random.Rng) -> Text { choices[rng.below(choices.size)] }
 
 // What may be typed in a column that isn't used: first whole cells, and then stray quotes.
 const whole_notes: List<Text> = ["chart", "", `""`, `"1, 2"`]
