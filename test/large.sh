@@ -1,7 +1,10 @@
 #!/bin/sh
 # Runs the built program, $PROGRAM, on 90,601 points whose answer is known. They're a grid of 1 km
 # squares far from the origin, in which 900 isolated rocks belong to the other group.
+# It then checks the reading of a file of that size: quotes and .000 change nothing, and ditto marks
+# or a slip in capitals are refused even in the last rows.
 set -eu
+. "$(dirname "$0")/helpers.sh"
 
 awk 'BEGIN {
   print "group,islet,point,x,y"
@@ -27,16 +30,10 @@ cmp out same
 
 # Ditto marks are found however late they come.
 printf '%s\n' 'Rocks,Far,a,0,0' 'Rocks,",b,1,0' 'Rocks,",c,2,0' >> export.csv
-code=0
-"$PROGRAM" export.csv --area 0 0 1 1 > out 2> err || code=$?
-test "$code" = 1
-test ! -s out
-grep -qxF 'halfway: a quote joins several rows into one, on line 90604' err
+expect_failure 1 'a quote joins several rows into one, on line 90604' \
+  "$PROGRAM" export.csv --area 0 0 1 1
 
 # A slip in capitals is found however far it is from the right spelling.
 echo 'Rocks,rock 5-5,slip,0,0' >> points.csv
-code=0
-"$PROGRAM" points.csv --area 0 0 1 1 > out 2> err || code=$?
-test "$code" = 1
-test ! -s out
-grep -qxF 'halfway: rock 5-5 and Rock 5-5 differ only in capitals, on line 90603' err
+expect_failure 1 'rock 5-5 and Rock 5-5 differ only in capitals, on line 90603' \
+  "$PROGRAM" points.csv --area 0 0 1 1

@@ -1,6 +1,8 @@
 #!/bin/sh
-# Runs the built program, $PROGRAM, on an islet that the other group surrounds.
+# Runs the built program, $PROGRAM, on an islet that the other group surrounds, and then
+# with a file that's missing and with its output closed.
 set -eu
+. "$(dirname "$0")/helpers.sh"
 
 cat > points.csv <<END
 group,islet,point,x,y
@@ -15,13 +17,9 @@ END
 grep -qF 'Line 1: closed loop with Middle inside, 4 stretches' out
 grep -qF 'Middle   16.000000 km²   16.00%' out
 
-code=0
-"$PROGRAM" missing.csv --area 0 0 1 1 2> err || code=$?
-test "$code" = 2
-grep -qF 'no such file or folder' err
+expect_failure 2 '"missing.csv": no such file or folder' "$PROGRAM" missing.csv --area 0 0 1 1
 
 # A report that's lost isn't a success.
-code=0
-"$PROGRAM" points.csv --area 0 0 10000 10000 >&- 2> err || code=$?
-test "$code" = 3
-grep -qF 'the report is incomplete' err
+with_output_closed() { "$@" >&-; }
+expect_failure 3 'the report is incomplete: "standard output": the system reported an error' \
+  with_output_closed "$PROGRAM" points.csv --area 0 0 10000 10000
