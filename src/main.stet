@@ -4,8 +4,9 @@ import io
 import system
 import ./analysis
 import ./plane { Coordinate, Rectangle }
+import ./refusal { Refusal }
 import ./report { Report }
-import ./survey { Refusal, Survey }
+import ./survey { Survey }
 import ./tables
 
 // Traces the line that's equally far from two island groups, and measures the area on each side.
