@@ -4,27 +4,41 @@ import ./names { Name, tidy }
 import ./plane { Coordinate, Point }
 import ./refusal { Refusal }
 
-data Cells { group: Name, islet: Name, point: Name, x: Coordinate, y: Coordinate }
-
-Cells is csv.Csv
-
 // A row of the file, with its names tidied.
 pub data Row { line: Int, group: Text, islet: Text, point: Text, at: Point }
 
+// The columns that are used.
+data Cells { group: Name, islet: Name, point: Name, x: Coordinate, y: Coordinate }
+
+const coordinate_columns = ["x", "y"]
+
+Cells is csv.Csv { x as coordinate_columns[0], y as coordinate_columns[1] }
+
 pub fn read_rows(text: Str) -> List<Row> {
-  decode(text) catch e {
+  decode(prepare(text)) catch e {
     fail if e is Refusal(refusal) { refusal } else { Refusal { reason: "{e}" } }
   }
 }
 
-fn decode(text: Str) -> List<Row> {
-  refuse_joined_rows(text)
-  changes = number_unused_headings(text) + pad_three_decimals(text)
-  sheet = csv.with_changes(text, csv.Writer.for_programs(','), changes) catch csv.MissingRow(_) {
+// The CSV library decodes the cells. This first refuses what the library would misread, and
+// rewrites what it would wrongly refuse. The steps' order decides which of two faults is reported.
+fn prepare(text: Str) -> Text {
+  sheet = Sheet.open(text) else return text
+  sheet.refuse_joined_rows()
+
+  var changes = sheet.number_unused_headings()
+  sheet.each_coordinate_in_thousandths(cell => {
+    cell.refuse_if_ambiguous()
+    changes.push(cell.add_zero())
+  })
+
+  csv.with_changes(text, csv.Writer.for_programs(','), changes) catch csv.MissingRow(_) {
     panic("each row that's changed was just read")
   }
+}
 
-  var reader = csv.named_reader(sheet, ','), rows = List<Row>()
+fn decode(text: Str) -> List<Row> {
+  var reader = csv.named_reader(text, ','), rows = List<Row>()
   reader.rename_columns(column_name)
   while reader.next() {
     cells = reader.decode<Cells>(csv.RecordOptions { trim_cells: true })
@@ -40,15 +54,27 @@ fn decode(text: Str) -> List<Row> {
   rows
 }
 
-// CSV makes one cell of all that's between two stray quotes, such as ditto marks. This is a pass of
-// its own, so that it sees the heading too, and rows that are left with the wrong number of cells.
-fn refuse_joined_rows(text: Str) {
-  var reader = csv.reader(text, ',')
-  if not text.has('"') or not reader.next() { return }
+fn column_name(heading: Str) -> Text { tidy(heading).lower_ascii() }
 
-  columns = reader.row.size
+// A file whose heading has been read. A search of its rows goes on from a copy of `at_heading`,
+// which lets a row have any number of cells.
+type Sheet { text: Str, at_heading: csv.Reader, columns: List<Text> }
+
+// None if the file doesn't even have a heading.
+fn Sheet.open(text: Str) -> Sheet? {
+  var reader = csv.reader(text, ',')
+  if not reader.next() { return none }
+  Sheet { text, columns: reader.row.map(column_name), at_heading: reader }
+}
+
+// CSV makes one cell of all that's between two stray quotes, such as ditto marks. The heading may
+// be joined to a row too.
+fn Sheet.refuse_joined_rows(self) {
+  if not @text.has('"') { return }
+
+  var reader = copy @at_heading
   loop {
-    if may_be_several_rows(reader.row, columns) {
+    if may_be_several_rows(reader.row, @columns.size) {
       fail Refusal { reason: "a quote joins several rows into one, on line {reader.line}" }
     }
 
@@ -61,45 +87,48 @@ fn may_be_several_rows(cells: [Text], columns: Size) -> Bool {
   cells.any(cell => cell.has('\n')) and cells.join(",").count(",") >= 2 * (columns - 1)
 }
 
-fn column_name(heading: Str) -> Text { tidy(heading).lower_ascii() }
-
-// The reader refuses any repeated heading, so this makes those of the unused columns differ.
-fn number_unused_headings(text: Str) -> List<csv.Change> {
-  var header = csv.reader(text, ','), changes = List<csv.Change>()
-  if not header.next() { return [] }
-
+// The library refuses any repeated heading, so this makes those of the unused columns differ.
+fn Sheet.number_unused_headings(self) -> List<csv.Change> {
   used = csv.column_names<Cells>()
-  for column, heading in header.row {
-    if used.has(column_name(heading)) { continue }
-    changes.push(:set(header.row_number, column, "{heading} (column {column + 1})"))
+  var changes = List<csv.Change>()
+  for column, heading in @at_heading.row {
+    if used.has(@columns[column]) { continue }
+    changes.push(:set(@at_heading.row_number, column, "{heading} (column {column + 1})"))
   }
 
   changes
 }
 
-// The reader refuses 4000.000 but reads 4000.0000, so this adds a zero to each such coordinate,
-// unless its point could mark thousands.
-fn pad_three_decimals(text: Str) -> List<csv.Change> {
-  var reader = csv.reader(text, ','), changes = List<csv.Change>()
-  if not text.contains(".000") or not reader.next() { return [] }
+// A coordinate that's written as `whole` and then .000, and where it is in the file.
+data Thousandths { whole: Str, column_name: Str, column: Size, row_number: Size, line: Size }
 
-  headings = reader.row.map(column_name)
+fn Sheet.each_coordinate_in_thousandths<E>(self, visit: fn(Thousandths) fails E) {
+  if not @text.contains(".000") { return }
+
+  is_coordinate = @columns.map(name => coordinate_columns.has(name))
+  var reader = copy @at_heading
   while reader.next() {
     for column, cell in reader.row {
-      heading = headings.get(column) else break
-      if heading is not "x" | "y" { continue }
-
-      written = cell.trim_chars(ascii_set(" \t"))
-      whole = written.strip_suffix(".000") else continue
-      if whole.to_int() is some(number) and number is -999..=-1 | 1..=999 {
-        fail Refusal {
-          reason: "{heading}: {written} could mean {number} or {number}000, on line {reader.line}",
-        }
-      }
-
-      changes.push(:set(reader.row_number, column, "{written}0"))
+      if is_coordinate.get(column) != true { continue }
+      visit(Thousandths {
+        whole: cell.trim_chars(ascii_set(" \t")).strip_suffix(".000") else continue,
+        column_name: @columns[column],
+        column,
+        row_number: reader.row_number,
+        line: reader.line,
+      })
     }
   }
-
-  changes
 }
+
+// In 400.000, the point could mark thousands.
+fn Thousandths.refuse_if_ambiguous(self) {
+  if @whole.to_int() is some(number) and number is -999..=-1 | 1..=999 {
+    fail Refusal {
+      reason: "{@column_name}: {@whole}.000 could mean {number} or {number}000, on line {@line}",
+    }
+  }
+}
+
+// The library refuses 4000.000, but reads 4000.0000.
+fn Thousandths.add_zero(self) -> csv.Change { :set(@row_number, @column, "{@whole}.0000") }

@@ -235,3 +235,8 @@ test "of several faults, joined rows are refused first, and then a point that co
   expect refusal_of(header + "W,\"A\",p,0,0\n" + thousands + lone_cr)
     .starts_with("a CR isn't followed by an LF")
 }
+
+test "of a row's bad cells, the first in the file is refused" {
+  expect refusal_of("y,x,group,islet,point\nz,z,,A,p\n") == "y: must be a whole number, on line 2"
+  expect refusal_of("islet,x,y,group,point\n,z,z,,p\n") == "islet: can't be blank, on line 2"
+}
