@@ -98,7 +98,7 @@ The proofs start from the list of named points, and hold for any study area when
 
 The rules on loops and rings take two points to be the same if their fractions are written alike. That needs the fractions to be in lowest terms, which is only tested.
 
-The main claims are in src/survey.stet and src/analysis.stet, in the terms of src/names.stet, src/meaning.stet, src/stretch_search.stet, src/lines.stet and src/area_formula.stet. Those on the map's tables are in src/tables.stet and src/shapes.stet.
+The main claims are in src/survey.stet, src/lookup.stet and src/analysis.stet, in the terms of src/names.stet, src/meaning.stet, src/stretch_search.stet, src/lines.stet and src/area_formula.stet. Those on the map's tables are in src/tables.stet and src/shapes.stet.
 
 ## What's checked on every run
 

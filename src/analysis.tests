@@ -1,5 +1,6 @@
 import sim
 import tasks
+import ./lookup
 import ./samples { Sketch, csv_of, has_both_groups, on_islets, rectangle }
 import ./model
 import ./plane { Group }
@@ -7,7 +8,7 @@ import ./plane { Group }
 test "ignoring a group's only islet moves all of its area" {
   coasts = Survey.parse("group,islet,point,x,y\nW,Holm,a,0,5\nE,Rock,b,7,5\n")
   area = rectangle(0, 0, 10, 10)
-  found = influence(coasts.find_islets(["Rock"]), coasts, area, divide(coasts, area).shares)
+  found = influence(lookup.find_islets(coasts, ["Rock"]), coasts, area, divide(coasts, area).shares)
   expect found.without.lines.is_empty() and found.moved == Fraction.whole(65)
 }
 
@@ -22,7 +23,8 @@ test "the area that changes sides is what the other group gains in the model" (
   rocks = sites.filter(site => site.group == owner).chunks(2).map(pair => pair[0])
   kept = sites.filter(site => not rocks.has(site))
   coasts = Survey.parse(csv_of(on_islets(sites, rocks)))
-  moved = influence(coasts.find_islets(["Rock"]), coasts, area, divide(coasts, area).shares).moved
+  moved =
+    influence(lookup.find_islets(coasts, ["Rock"]), coasts, area, divide(coasts, area).shares).moved
   other = owner.other()
   expect moved == model.area_of(other, kept, area).sub(model.area_of(other, sites, area))
   expect not moved.is_below(Fraction.whole(0))
@@ -31,7 +33,7 @@ test "the area that changes sides is what the other group gains in the model" (
 test "a negative area that changes sides stops the run" {
   coasts = Survey.parse("group,islet,point,x,y\nW,Holm,a,0,5\nE,Rock,b,7,5\nE,Isle,c,9,5\n")
   too_little = Shares { first: Fraction.whole(99), second: Fraction.whole(1) }
-  rock = coasts.find_islets(["Rock"])
+  rock = lookup.find_islets(coasts, ["Rock"])
   sim.allow_panics(1)
   expect tasks.isolated(
     () => influence(rock, coasts, rectangle(0, 0, 10, 10), too_little).moved

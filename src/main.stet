@@ -3,6 +3,7 @@ import cli
 import io
 import system
 import ./analysis
+import ./lookup
 import ./plane { Coordinate, Rectangle }
 import ./refusal { Refusal }
 import ./report { Report }
@@ -35,7 +36,11 @@ fn write_answer(options: Options) -> Text {
   coasts = Survey.parse(input.utf8() else fail Refusal { reason: "the points aren't UTF-8 text" })
   (west, south, east, north) = options.area
   area = Rectangle { west, south, east, north }
-  ignored = if options.ignore.is_empty() { none } else { coasts.find_islets(options.ignore) }
+  ignored = if options.ignore.is_empty() {
+    none
+  } else {
+    lookup.find_islets(coasts, options.ignore)
+  }
 
   division = analysis.divide(coasts, area)
   influence = ignored.map(islets => analysis.influence(islets, coasts, area, division.shares))

@@ -1,4 +1,5 @@
 import random
+import ./lookup
 import ./samples { Lagoon, Sketch, pick, rectangle, sites_of, survey_of }
 import ./model
 import ./mosaic
@@ -22,7 +23,10 @@ fn moved_without(rocks: [Site], others: [Site], area: Rectangle) -> List<Text> {
   coasts = survey_of(rocks + others, rocks) else panic("both groups have a point")
   before = analysis.divide(coasts, area)
   describe(
-    moved(before, analysis.influence(coasts.find_islets(["Rock"]), coasts, area, before.shares))
+    moved(
+      before,
+      analysis.influence(lookup.find_islets(coasts, ["Rock"]), coasts, area, before.shares),
+    )
   )
 }
 
@@ -100,7 +104,8 @@ fn check_against_model(sites: [Site], area: Rectangle, seed: u64) {
     expect mosaic.area_of(found) == division.shares.of(group)
   }
 
-  influence = analysis.influence(coasts.find_islets(["Rock"]), coasts, area, division.shares)
+  influence =
+    analysis.influence(lookup.find_islets(coasts, ["Rock"]), coasts, area, division.shares)
   kept = sites.filter(site => not rocks.has(site))
   found = closed_rings(moved(division, influence))
   of_both = landmarks.union(model.landmarks(kept, area))

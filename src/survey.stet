@@ -1,5 +1,5 @@
 // The named coastal points of two island groups, and the rules that hold between them.
-import ./names { Clash, Roster, differ_only_in_capitals, tidy }
+import ./names { Clash, Roster, differ_only_in_capitals }
 import ./plane { Group, Point, Site }
 import ./reading { Row }
 import ./refusal { Refusal }
@@ -134,82 +134,6 @@ pub fn Survey.labels(self) -> Map<Point, List<Text>> {
   labels
 }
 
-// In the file's order.
-fn Survey.islets(self) -> Set<Islet> {
-  claim every islet in result {
-    any point in @points { point.group == islet.group and point.islet == islet.name }
-  }
-
-  Set.of(@points.map(point => Islet { group: point.group, name: point.islet }))
-}
-
-// Finds the islets that were typed, each by its name or by GROUP/NAME. They have to be one group's,
-// or a group could gain area though its own islet is ignored.
-pub fn Survey.find_islets(self, typed: [Text]) -> Islets {
-  require not typed.is_empty()
-
-  // Every name that was typed counts, and no islet is there unless it was named.
-  claim if succeeds {
-    every text in typed {
-      @fitting(text, @islets()) is [islet]
-        and islet.group == result.group
-        and result.names.has(islet.name)
-    }
-  }
-
-  claim if succeeds {
-    every name in result.names {
-      any text in typed { @fitting(text, @islets()) is [islet] and islet.name == name }
-    }
-  }
-
-  known = @islets()
-  found = typed.map(text => @find_islet(text, known))
-  first = found[0]
-  if found.first_where(islet => islet.group != first.group) is some(other) {
-    fail Refusal {
-      reason: "the ignored islets have to be in one group, "
-        + "but {@full_name(first)} and {@full_name(other)} aren't",
-    }
-  }
-
-  Islets { group: first.group, names: Set.of(found.map(islet => islet.name)) }
-}
-
-fn Survey.find_islet(self, typed: Str, known: Set<Islet>) -> Islet {
-  claim if succeeds { @fitting(typed, known) == [result] }
-
-  wanted = tidy(typed)
-  match @fitting(typed, known) {
-    [islet] => islet
-    [] => fail Refusal { reason: "no islet is named {wanted}" }
-    [one, other, ..] => fail Refusal {
-      reason: "both groups have an islet {wanted}: write {@full_name(one)} or {@full_name(other)}",
-    }
-  }
-}
-
-// The one islet that has this GROUP/NAME, or else those of this name, in the file's order. A name
-// has only a few readings, so looking those up is quick however many islets are known.
-fn Survey.fitting(self, typed: Str, known: Set<Islet>) -> List<Islet> {
-  claim every islet in result {
-    known.has(islet)
-      and (tidy(typed) == islet.name or tidy(typed) == @name_of(islet.group) + "/" + islet.name)
-  }
-
-  wanted = tidy(typed)
-  in_full = Group.all.filter_map(group => {
-    Islet { group, name: try wanted.strip_prefix(@name_of(group) + "/") }
-  })
-
-  if in_full.filter(islet => known.has(islet)) is [islet] { return [islet] }
-
-  indexes = Group.all.filter_map(group => known.position(Islet { group, name: wanted }))
-  indexes.sorted().map(index => copy known.key_at(index))
-}
-
-fn Survey.full_name(self, islet: Islet) -> Text { "{@name_of(islet.group)}/{islet.name}" }
-
 // If these are all of their group's islets, that group is left with no points.
 pub fn Survey.without(self, islets: Islets) -> Survey {
   claim every point: CoastalPoint {
@@ -220,18 +144,4 @@ pub fn Survey.without(self, islets: Islets) -> Survey {
 
   kept = @points.filter(point => point.group != islets.group or not islets.names.has(point.islet))
   Survey { ..self, points: kept }
-}
-
-// The same names, in any order and however often, leave the same points.
-pub fn order_is_ignored(coasts: Survey, typed: [Text], retyped: [Text]) -> Bool {
-  require not typed.is_empty(),
-    typed.all(text => retyped.has(text)),
-    retyped.all(text => typed.has(text))
-  claim if succeeds { result }
-
-  (one, other) = (coasts.find_islets(typed), coasts.find_islets(retyped))
-  prove every name in one.names { other.names.has(name) }
-  prove every name in other.names { one.names.has(name) }
-  prove every point in coasts.points { one.names.has(point.islet) == other.names.has(point.islet) }
-  one.group == other.group and coasts.without(one) == coasts.without(other)
 }
