@@ -12,17 +12,18 @@ import ./area_formula
 // `lines` has each stretch once, and `overlapping` has the further loops that those stretches make.
 // `labels` names the coastal points that the division was drawn from.
 // `corner_owner` has the waters along the east edge, just north of the southeast corner.
-pub data Division {
-  area: Rectangle,
-  lines: List<Line>,
-  overlapping: List<Line>,
-  shares: Shares,
-  corner_owner: Group,
-  labels: Map<Point, List<Text>>,
+pub type Division {
+  pub readonly area: Rectangle,
+  pub readonly lines: List<Line>,
+  pub readonly overlapping: List<Line>,
+  pub readonly shares: Shares,
+  pub readonly corner_owner: Group,
+  pub readonly labels: Map<Point, List<Text>>,
 } where every line in lines { line.is_closed() or line.runs_edge_to_edge(area) }
+  claim @shares.add_up_to(@area)
 
 pub fn divide(coasts: Survey, area: Rectangle) -> Division {
-  claim result.shares.add_up_to(area)
+  claim result.area == area and result.shares.add_up_to(area)
   claim every group: Group {
     result.shares.of(group).equals(area_formula.area_of(group, result.lines, coasts.sites(), area))
   }
@@ -81,23 +82,22 @@ pub data Influence { islets: Islets, without: Division, moved: Fraction }
 
 // Ignoring islets brings their group nearer to no place. So area only changes sides one way, and
 // the group's net loss is all of it.
-pub fn influence(islets: Islets, coasts: Survey, area: Rectangle, before: Shares) -> Influence {
-  proved require before.add_up_to(area)
+pub fn influence(islets: Islets, coasts: Survey, before: Division) -> Influence {
   spec loser = islets.group
   spec gainer = islets.group.other()
-  claim result.islets == islets and result.without == divide(coasts.without(islets), area)
+  claim result.islets == islets and result.without == divide(coasts.without(islets), before.area)
 
   // The area that changes sides is both what the one group loses and what the other gains.
-  claim before.of(loser).is_sum(result.moved, result.without.shares.of(loser))
-  claim result.without.shares.of(gainer).is_sum(result.moved, before.of(gainer))
+  claim before.shares.of(loser).is_sum(result.moved, result.without.shares.of(loser))
+  claim result.without.shares.of(gainer).is_sum(result.moved, before.shares.of(gainer))
 
-  without = divide(coasts.without(islets), area)
-  moved = before.of(islets.group).sub(without.shares.of(islets.group))
+  without = divide(coasts.without(islets), before.area)
+  moved = before.shares.of(islets.group).sub(without.shares.of(islets.group))
   proof fraction.loss_is_gain(
-    area.square_meters(),
+    before.area.square_meters(),
     moved,
-    before.of(loser),
-    before.of(gainer),
+    before.shares.of(loser),
+    before.shares.of(gainer),
     without.shares.of(loser),
     without.shares.of(gainer),
   )

@@ -43,9 +43,9 @@ fn write_answer(options: Options) -> Text {
   }
 
   division = analysis.divide(coasts, area)
-  influence = ignored.map(islets => analysis.influence(islets, coasts, area, division.shares))
+  influence = ignored.map(islets => analysis.influence(islets, coasts, division))
   match options.map {
-    none => Report { coasts, area, shows_exact: options.exact }.write(division, influence)
+    none => Report { coasts, shows_exact: options.exact }.write(division, influence)
     some(:stretches) => tables.stretches_table(division, influence)
     some(:waters) => tables.waters_table(coasts, division, influence)
   }

@@ -1,7 +1,6 @@
 // Writes the report.
 import unicode
 import ./analysis { Division, Influence }
-import ./areas { Shares }
 import ./fraction { Fraction }
 import ./lines { Line }
 import ./plane { Group, Point, Position, Rectangle }
@@ -13,7 +12,7 @@ pub type Meters = Decimal(3)
 type Percent = Decimal(2)
 
 // With `shows_exact`, each area is also given as a fraction, which may be thousands of digits long.
-pub data Report { coasts: read Survey, area: Rectangle, shows_exact: Bool }
+pub data Report { coasts: read Survey, shows_exact: Bool }
 
 pub fn Report.write(self, division: Division, influence: Influence?) -> Text {
   overview = @overview(division)
@@ -23,9 +22,9 @@ pub fn Report.write(self, division: Division, influence: Influence?) -> Text {
 
 fn Report.overview(self, division: Division) -> Text {
   [
-    @summary(),
+    @summary(division.area),
     @line_section("Halfway line", division),
-    @area_section("Areas", division.shares),
+    @area_section("Areas", division),
   ].join("\n")
 }
 
@@ -33,15 +32,15 @@ fn Report.influence(self, influence: Influence) -> Text {
   names = listed(influence.islets.names.keys())
   sections = [
     @line_section("Halfway line without {names}", influence.without),
-    @area_section("Areas without {names}", influence.without.shares),
+    @area_section("Areas without {names}", influence.without),
     @change_section(influence),
   ]
   sections.join("\n")
 }
 
-fn Report.summary(self) -> Text {
-  var text = "Study area: x from {@area.west} to {@area.east} m, "
-  text.add("y from {@area.south} to {@area.north} m, {area_text(@area.square_meters())}\n")
+fn Report.summary(self, area: Rectangle) -> Text {
+  var text = "Study area: x from {area.west} to {area.east} m, "
+  text.add("y from {area.south} to {area.north} m, {area_text(area.square_meters())}\n")
   for group in Group.all {
     islets = @coasts.points.filter(point => point.group == group).map(point => point.islet)
     text.add("{@coasts.name_of(group)}: {islets.size.with_noun("point")}")
@@ -93,9 +92,10 @@ fn position_text(place: Position) -> Text {
 
 pub fn meters(exact: Fraction) -> Meters { Meters.units(exact.round(times: 1000)) }
 
-fn Report.area_section(self, title: Str, shares: Shares) -> Text {
-  whole = @area.square_meters()
-  (square_meters, hundredths) = (shares.in_parts(whole, @area), shares.in_parts(10_000, @area))
+fn Report.area_section(self, title: Str, division: Division) -> Text {
+  (shares, area) = (division.shares, division.area)
+  whole = area.square_meters()
+  (square_meters, hundredths) = (shares.in_parts(whole, area), shares.in_parts(10_000, area))
   var rows = List<List<Text>>()
   for index, group in Group.all {
     percent = Percent.units(hundredths[index])

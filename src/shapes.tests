@@ -22,12 +22,7 @@ fn waters_of(group: Group, sites: [Site], area: Rectangle) -> List<Text> {
 fn moved_without(rocks: [Site], others: [Site], area: Rectangle) -> List<Text> {
   coasts = survey_of(rocks + others, rocks) else panic("both groups have a point")
   before = analysis.divide(coasts, area)
-  describe(
-    moved(
-      before,
-      analysis.influence(lookup.find_islets(coasts, ["Rock"]), coasts, area, before.shares),
-    )
-  )
+  describe(moved(before, analysis.influence(lookup.find_islets(coasts, ["Rock"]), coasts, before)))
 }
 
 // Squares that are two meters wide, around points at even coordinates. The first row is the
@@ -104,8 +99,7 @@ fn check_against_model(sites: [Site], area: Rectangle, seed: u64) {
     expect mosaic.area_of(found) == division.shares.of(group)
   }
 
-  influence =
-    analysis.influence(lookup.find_islets(coasts, ["Rock"]), coasts, area, division.shares)
+  influence = analysis.influence(lookup.find_islets(coasts, ["Rock"]), coasts, division)
   kept = sites.filter(site => not rocks.has(site))
   found = closed_rings(moved(division, influence))
   of_both = landmarks.union(model.landmarks(kept, area))
