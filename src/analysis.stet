@@ -22,6 +22,9 @@ pub type Division {
 } where every line in lines { line.is_closed() or line.runs_edge_to_edge(area) }
   claim @shares.add_up_to(@area)
 
+// As in "Calf/b = Holm/d", where two points share a position.
+pub fn Division.names_at(self, at: Point) -> Text { @labels[at].join(" = ") }
+
 pub fn divide(coasts: Survey, area: Rectangle) -> Division {
   claim result.area == area and result.shares.add_up_to(area)
   claim every group: Group {

@@ -1,15 +1,10 @@
 // Writes the report.
 import unicode
 import ./analysis { Division, Influence }
-import ./fraction { Fraction }
+import ./figures { SquareKilometers, meters }
 import ./lines { Line }
-import ./plane { Group, Point, Position, Rectangle }
+import ./plane { Group, Position, Rectangle }
 import ./survey { Survey }
-
-// Each is exact to one unit: a square meter, a millimeter, and a hundredth of a percent.
-pub type SquareKilometers = Decimal(6)
-pub type Meters = Decimal(3)
-type Percent = Decimal(2)
 
 // With `shows_exact`, each area is also given as a fraction, which may be thousands of digits long.
 pub data Report { coasts: read Survey, shows_exact: Bool }
@@ -40,7 +35,7 @@ fn Report.influence(self, influence: Influence) -> Text {
 
 fn Report.summary(self, area: Rectangle) -> Text {
   var text = "Study area: x from {area.west} to {area.east} m, "
-  text.add("y from {area.south} to {area.north} m, {area_text(area.square_meters())}\n")
+  text.add("y from {area.south} to {area.north} m, {area_text(figures.whole_area(area))}\n")
   for group in Group.all {
     islets = @coasts.points.filter(point => point.group == group).map(point => point.islet)
     text.add("{@coasts.name_of(group)}: {islets.size.with_noun("point")}")
@@ -58,7 +53,7 @@ fn Report.line_section(self, title: Str, division: Division) -> Text {
     remark = if index < division.lines.size { "" } else { " that are also listed above" }
     text.add("\nLine {index + 1}: {@kind_of(line)}, ")
     text.add("{line.stretches.size.with_noun("stretch", "stretches")}{remark}\n")
-    text.add(@route(line, division.labels))
+    text.add(@route(line, division))
   }
 
   text
@@ -70,11 +65,11 @@ fn Report.kind_of(self, line: Line) -> Text {
 }
 
 // The turning points, and between each two of them the points that control that stretch.
-fn Report.route(self, line: Line, labels: Map<Point, List<Text>>) -> Text {
+fn Report.route(self, line: Line, division: Division) -> Text {
   var text = "  {position_text(line.start())}\n"
   for stretch in line.stretches {
-    first = names_at(stretch.controls.first, labels)
-    second = names_at(stretch.controls.second, labels)
+    first = division.names_at(stretch.controls.first)
+    second = division.names_at(stretch.controls.second)
     text.add("      between {first} ({@coasts.name_of(:first)})")
     text.add(" and {second} ({@coasts.name_of(:second)})\n")
     text.add("  {position_text(stretch.end)}\n")
@@ -83,30 +78,23 @@ fn Report.route(self, line: Line, labels: Map<Point, List<Text>>) -> Text {
   text
 }
 
-pub fn names_at(at: Point, labels: Map<Point, List<Text>>) -> Text { labels[at].join(" = ") }
-
 fn position_text(place: Position) -> Text {
   if place.x.is_whole() and place.y.is_whole() { return "{place}" }
   "{place}, about ({meters(place.x)}, {meters(place.y)})"
 }
 
-pub fn meters(exact: Fraction) -> Meters { Meters.units(exact.round(times: 1000)) }
-
 fn Report.area_section(self, title: Str, division: Division) -> Text {
-  (shares, area) = (division.shares, division.area)
-  whole = area.square_meters()
-  (square_meters, hundredths) = (shares.in_parts(whole, area), shares.in_parts(10_000, area))
+  (areas, percentages) = (figures.group_areas(division), figures.group_percentages(division))
   var rows = List<List<Text>>()
   for index, group in Group.all {
-    percent = Percent.units(hundredths[index])
-    rows.push(["  {@coasts.name_of(group)}", area_text(square_meters[index]), "{percent}%"])
+    rows.push(["  {@coasts.name_of(group)}", area_text(areas[index]), "{percentages[index]}%"])
   }
 
-  rows.push(["  Total", area_text(whole), "100.00%"])
+  rows.push(["  Total", area_text(figures.whole_area(division.area)), "100.00%"])
   var text = "{title}\n{unicode.format_table(rows, [:left, :right, :right])}"
   if @shows_exact {
     for group in Group.all {
-      text.add("  {@coasts.name_of(group)} has exactly {shares.of(group)} m²\n")
+      text.add("  {@coasts.name_of(group)} has exactly {division.shares.of(group)} m²\n")
     }
   }
 
@@ -117,7 +105,7 @@ fn Report.change_section(self, influence: Influence) -> Text {
   islets = influence.islets
   verb = if islets.names.size == 1 { "is" } else { "are" }
   var text = "Area that changes sides if {listed(islets.names.keys())} {verb} ignored\n"
-  text.add("  {area_text(influence.moved.round())}, from {@coasts.name_of(islets.group)}")
+  text.add("  {area_text(figures.moved_area(influence))}, from {@coasts.name_of(islets.group)}")
   text.add(" to {@coasts.name_of(islets.group.other())}\n")
   if @shows_exact { text.add("  Exactly {influence.moved} m²\n") }
   text
@@ -129,6 +117,4 @@ fn listed(names: [Text]) -> Text {
   if last == 0 { names[0] } else { "{names[..last].join(", ")} and {names[last]}" }
 }
 
-fn area_text(square_meters: Int) -> Text {
-  "{SquareKilometers.units(square_meters).text().with_commas()} km²"
-}
+fn area_text(area: SquareKilometers) -> Text { "{area.text().with_commas()} km²" }

@@ -1,10 +1,10 @@
 // Writes the tables for a mapping program: CSV, with shapes in WKT.
 import csv
 import ./analysis { Division, Influence }
+import ./figures { SquareKilometers, meters }
 import ./stretch_search { Stretch }
 import ./lines
 import ./plane { Group, Position }
-import ./report { SquareKilometers, meters, names_at }
 import ./shapes { Polygon, Shape }
 import ./survey { Survey }
 
@@ -24,8 +24,8 @@ fn add_stretches(edit sheet: csv.Writer, shows: Str, division: Division) {
       shows,
       "{row.line}",
       "{row.number}",
-      names_at(row.stretch.controls.first, division.labels),
-      names_at(row.stretch.controls.second, division.labels),
+      division.names_at(row.stretch.controls.first),
+      division.names_at(row.stretch.controls.second),
       "LINESTRING {path_text([row.stretch.start, row.stretch.end])}",
     ])
   }
@@ -59,7 +59,7 @@ pub fn waters_table(coasts: Survey, division: Division, influence: Influence?) -
     add_groups(edit sheet, "without", coasts, change.without)
     loser = coasts.name_of(change.islets.group)
     sheet.write_row(
-      waters_row("moved", loser, change.moved.round(), shapes.moved(division, change))
+      waters_row("moved", loser, figures.moved_area(change), shapes.moved(division, change))
     )
   }
 
@@ -67,15 +67,15 @@ pub fn waters_table(coasts: Survey, division: Division, influence: Influence?) -
 }
 
 fn add_groups(edit sheet: csv.Writer, shows: Str, coasts: Survey, division: Division) {
-  square_meters = division.shares.in_parts(division.area.square_meters(), division.area)
+  areas = figures.group_areas(division)
   for index, group in Group.all {
     shape = shapes.of_group(group, division)
-    sheet.write_row(waters_row(shows, coasts.name_of(group), square_meters[index], shape))
+    sheet.write_row(waters_row(shows, coasts.name_of(group), areas[index], shape))
   }
 }
 
-fn waters_row(shows: Str, group: Str, square_meters: Int, shape: Shape) -> List<Text> {
-  [shows, group, "{SquareKilometers.units(square_meters)}", shape_text(shape)]
+fn waters_row(shows: Str, group: Str, area: SquareKilometers, shape: Shape) -> List<Text> {
+  [shows, group, "{area}", shape_text(shape)]
 }
 
 fn shape_text(shape: Shape) -> Text {
