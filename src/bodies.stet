@@ -3,9 +3,18 @@
 import graph { UnionFind }
 import ./borders { Border, Course }
 import ./plane { Position }
+import ./walks { Step }
 
 // A border that has no place between its ends. Both are indexes into the list of places.
 pub data Link { from: Int, to: Int }
+
+// The places are sorted from west to east, so their indexes compare as they do.
+pub Link is Step {
+  Place = Int
+  fn origin(self) -> read Int { @from }
+  fn destination(self) -> read Int { @to }
+  fn starts_west_of(self, other: Link) -> Bool { @from < other.from }
+}
 
 // A body of water's links. The first is the southernmost of those at its westernmost place.
 pub data Body { links: List<Link> }

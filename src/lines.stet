@@ -1,5 +1,6 @@
 // Joins stretches end to end, into open lines and closed loops.
 import ./stretch_search { Stretch }
+import ./walks { Walk, leads }
 import ./plane { Group, Position, Rectangle }
 
 part proofs/lines
@@ -215,49 +216,24 @@ fn Network.follow(
 
   if is_used[first] { return }
 
-  var path = List<Stretch>(), passed = Set<Position>(), index = first
+  var walk = Walk<Stretch>(), index = first
   spec origin = @stretches[first].start
   loop {
     invariant is_used.get(index) == false and is_used.size == @stretches.size
-    invariant leads(path, origin, @stretches[index].start)
+    invariant leads(walk.path, origin, @stretches[index].start)
     invariant @has_walked(old is_used, is_used, origin, @stretches[index].start)
     invariant every line in lines { line.closes_unless_loose(@stretches) }
-    invariant @accounts_for(is_used, lines, path)
+    invariant @accounts_for(is_used, lines, walk.path)
     invariant index == first or is_used[first]
 
     stretch = @stretches[index]
     proof using_removes_one(@stretches, is_used, index)
     is_used[index] = true
-    path.push(stretch)
-    passed.add(stretch.start)
-    if passed.has(stretch.end) {
-      ring = cut_loop(edit path, stretch.end)
-      for part in ring.stretches { _ = passed.swap_remove(part.start) }
-      lines.push(ring)
-    }
-
+    if walk.add(stretch) is some(ring) { lines.push(Line { stretches: ring }) }
     index = @sharpest_exit(stretch, keeping_to, is_used) else break
   }
 
-  if not path.is_empty() { lines.push(Line { stretches: path }) }
-}
-
-// Removes the end of the path, from where it left `place`.
-fn cut_loop(edit path: List<Stretch>, place: Position) -> Line {
-  proved require not path.is_empty(), leads(path, path[0].start, place)
-  claim result.is_closed() and leads(path, (old path)[0].start, place)
-  claim every stretch: Stretch {
-    (old path).count_of(stretch) == path.count_of(stretch) + result.stretches.count_of(stretch)
-  }
-
-  from = path.find_last_where(stretch => stretch.start == place) else panic("the path passed here")
-  ring = path.split_off(from)
-  var west = 0
-  for index, stretch in ring {
-    if is_before(stretch, ring[west]) { west = index }
-  }
-
-  Line { stretches: ring[west..] + ring[..west] }
+  if not walk.path.is_empty() { lines.push(Line { stretches: walk.path }) }
 }
 
 // Of the unused stretches that go on from `arrival`, the one that turns most toward a group's side.

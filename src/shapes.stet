@@ -3,6 +3,7 @@ import ./analysis { Division, Influence }
 import ./bodies { Body, Link }
 import ./borders { Border }
 import ./plane { Group, Position }
+import ./walks { Walk, leads }
 
 // A connected body of water. The outer ring is anticlockwise and the holes are clockwise. Each
 // starts at its westernmost place, and has no place twice, not even at its end.
@@ -102,45 +103,19 @@ fn rings_of(links: [Link]) -> List<List<Int>> {
   var exits = Map<Int, List<Int>>(), rings = List<List<Int>>()
   for link in links { exits.get_or_insert(link.from, []).push(link.to) }
   for link in links {
-    var path = List<Int>(), passed = Set<Int>(), place = link.from
+    var walk = Walk<Link>(), place = link.from
     while exits[place].pop() is some(next) {
-      invariant has_no_repeat(path) and every index: Int { passed.has(index) == path.has(index) }
-      invariant not path.has(place)
+      invariant leads(walk.path, link.from, place)
 
-      path.push(place)
-      passed.add(place)
-      if passed.has(next) { rings.push(cut_ring(edit path, edit passed, next)) }
+      if walk.add(Link { from: place, to: next }) is some(ring) {
+        rings.push(ring.map(step => step.from))
+      }
+
       place = next
     }
 
-    if not path.is_empty() { panic("as many links leave a place as reach it") }
+    if not walk.path.is_empty() { panic("as many links leave a place as reach it") }
   }
 
   rings
-}
-
-// Removes the end of the path, from where it passed `place`.
-fn cut_ring(edit path: List<Int>, edit passed: Set<Int>, place: Int) -> List<Int> {
-  proved require has_no_repeat(path), every index: Int { passed.has(index) == path.has(index) }
-  claim has_no_repeat(path) and every index: Int { passed.has(index) == path.has(index) }
-  claim has_no_repeat(result) and not path.has(place)
-
-  from = path.find_last_where(index => index == place) else panic("the path passed here")
-  ring = path.split_off(from)
-  for count, gone in ring {
-    invariant every index: Int {
-      passed.has(index) == (path.has(index) or ring[count..].has(index))
-    }
-
-    _ = passed.swap_remove(gone)
-  }
-
-  from_the_west(ring)
-}
-
-fn from_the_west(ring: [Int]) -> List<Int> {
-  claim if has_no_repeat(ring) { has_no_repeat(result) }
-
-  west = ring.find_min_by(index => index) else panic("a ring has a place")
-  ring[west..] + ring[..west]
 }

@@ -5,12 +5,20 @@ import ./meaning { Place }
 import ./patches { Patch }
 import ./plane { Point, Position, Rectangle, Site }
 import ./ratio { Ratio }
+import ./walks { Step }
 
 part proofs/stretch_search
 
 // A straight part of the line, and the two points that are nearest all along it. The first group
 // is on the left on the way from `start` to `end`, which are never the same place.
 pub data Stretch { controls: Pair, start: Position, end: Position }
+
+pub Stretch is Step {
+  Place = Position
+  fn origin(self) -> read Position { @start }
+  fn destination(self) -> read Position { @end }
+  fn starts_west_of(self, other: Stretch) -> Bool { @start.is_before(other.start) }
+}
 
 // The part of a pair's span that's in one patch.
 data Piece { pair: Pair, span: Span }

@@ -131,14 +131,6 @@ spec fn Network.has_walked(
   }
 }
 
-// Whether a path goes from one place to the other without a break.
-spec fn leads(path: [Stretch], from: Position, to: Position) -> Bool {
-  if path.is_empty() { return from == to }
-  path[0].start == from
-    and path[path.size - 1].end == to
-    and every i in 1..path.size { path[i - 1].end == path[i].start }
-}
-
 proof fn path_is_loose_at_its_ends(path: [Stretch], from: Position, to: Position, place: Position) {
   require leads(path, from, to)
   claim surplus(place, path) == Int(from == place) - Int(to == place)
