@@ -1,16 +1,12 @@
 // These tests run the real main on a simulated machine.
 import server/scenarios { CommandResult, run_command, start_command }
-import ./audit { Audit }
-import ./samples { Lagoon, Sketch, csv_of, group_name, has_both_groups, rectangle, sites_of }
-import ./plane { Site, max_coordinate }
-import ./survey { CoastalPoint, Islet }
 
-const strait: Str = embed "../examples/strait.csv"
+pub const strait: Str = embed "../examples/strait.csv"
 
 // The first group has two points, and the second has one.
-const wedge = "group,islet,point,x,y\nW,Holm,a,0,0\nW,Calf,b,1,3\nE,Isle,c,3,0\n"
+pub const wedge = "group,islet,point,x,y\nW,Holm,a,0,0\nW,Calf,b,1,3\nE,Isle,c,3,0\n"
 
-fn with_tool(scene: fn()) {
+pub fn with_tool(scene: fn()) {
   scenarios.run(
     main,
     autostart: false,
@@ -19,72 +15,23 @@ fn with_tool(scene: fn()) {
   )
 }
 
-test "the whole report, with its areas worked out by hand" with scenarios {
-  // E has a trapezoid that's 7.5 m wide, with sides of 61/6 and 91/6 m.
-  expected = """
-    Study area: x from -9 to 9 m, y from -9 to 9 m, 0.000324 km²
-    W: 2 points on 2 islets
-    E: 1 point on 1 islet
+// West's four islets are in a row, and each hides those behind it from East.
+const chain = """
+  group,islet,point,x,y
+  West,Main,Head,0,0
+  East,Shore,Cape,20000,0
+  West,Inner,Top,4000,0
+  West,Middle,Top,6000,0
+  West,Outer,Top,10000,0
 
-    Halfway line, with W on the left
+  """
 
-    Line 1: from edge to edge, 2 stretches
-      (3/2, -9), about (1.500, -9.000)
-          between Holm/a (W) and Isle/c (E)
-      (3/2, 7/6), about (1.500, 1.167)
-          between Calf/b (W) and Isle/c (E)
-      (9, 37/6), about (9.000, 6.167)
-
-    Areas
-      W      0.000229 km²   70.68%
-      E      0.000095 km²   29.32%
-      Total  0.000324 km²  100.00%
-      W has exactly 229 m²
-      E has exactly 95 m²
-
-    """
-  with_tool(() => {
-    expect run_command("wedge.csv --area -9 -9 9 9 --exact") == CommandResult { stdout: expected }
-    expect run_command("- --area -9 -9 9 9 --exact", input: wedge).stdout == expected
-  })
+pub fn run_on_chain(options: Str) -> CommandResult {
+  run_command("- --area 0 -5000 20000 5000 {options}", input: chain)
 }
 
-test "the report has the loop around an isolated islet" with scenarios {
-  with_tool(() => {
-    printed = run_command("strait.csv --area 0 0 70000 40000").stdout
-    expect printed.contains("Line 2: closed loop with Westray inside, 4 stretches\n")
-    expect printed.count("between Lone Rock/Summit (Westray)") == 4
-    expect printed.ends_with("  Total     2,800.000000 km²  100.00%\n")
-  })
-}
-
-// Each rock's waters are a square that the other group surrounds, and the squares share a side.
-test "two isolated rocks that face each other both get their loops" with scenarios {
-  west = "W,Main,a,-3,0\nW,Main,b,-1,2\nW,Main,c,-1,-2\nW,Rock,top,1,0\n"
-  east = "E,Main,d,3,0\nE,Main,e,1,2\nE,Main,f,1,-2\nE,Rock,top,-1,0\n"
-  input = "group,islet,point,x,y\n" + each(west + east, east + west)
-  with_tool(() => {
-    printed = run_command("- --area -5 -5 5 5", input).stdout
-    expect printed.count("closed loop with W inside, 4 stretches") == 1
-    expect printed.count("closed loop with E inside, 4 stretches") == 1
-  })
-}
-
-test "the line may miss the study area" with scenarios {
-  with_tool(() => {
-    printed = run_command("wedge.csv --area 10 -10 20 0").stdout
-    expect printed.contains("Halfway line: none in the study area\n")
-    expect printed.contains("  E      0.000100 km²  100.00%\n")
-  })
-}
-
-test "rounded areas add up even when both end in a half" with scenarios {
-  with_tool(() => {
-    printed = run_command("- --area 0 0 3 3", input: "group,islet,point,x,y\nW,A,a,0,0\nE,B,b,3,3")
-    expect ["W      0.000004", "E      0.000005", "Total  0.000009"].all(
-      row => printed.stdout.contains(row)
-    )
-  })
+pub fn refused(exit_code: u8, message: Str) -> CommandResult {
+  CommandResult { exit_code, stderr: "halfway: {message}\n" }
 }
 
 test "ignoring an islet adds the other line and the area that changes sides" with scenarios {
@@ -133,106 +80,6 @@ test "an islet is ignored whole, though one row's name ends in a no-break space"
     printed = run_command("- --area -9 -9 9 9 --ignore Calf", input).stdout
     expect printed.ends_with("  0.000048 km², from W to E\n")
   })
-}
-
-// Both groups use the same islets' names, and some positions are on two islets.
-fn named_points(sites: [Site]) -> List<CoastalPoint> {
-  var points = List<CoastalPoint>()
-  for index, site in sites.sorted_by(site => site.group is :second) {
-    islet = ["Holm", "Calf", "Rock"][index % 3]
-    points.push(CoastalPoint { group: site.group, islet, name: "p{index}", at: site.at })
-    if index % 5 == 4 {
-      points.push(CoastalPoint { group: site.group, islet: "Holm", name: "q{index}", at: site.at })
-    }
-  }
-
-  points
-}
-
-// Checks the report and the tables, with the islet of the point at `choice` ignored. Each of `more`
-// picks another point of that group, whose islet is ignored too. The tables are asked for with the
-// islets in the opposite order.
-fn audit_report(sites: [Site], area: Rectangle, choice: Int, is_exact: Bool, more: [u8] = []) {
-  points = named_points(sites)
-  input = csv_of(points)
-  chosen = points[choice % points.size]
-  own = points.filter(point => point.group == chosen.group)
-  ignored = ([chosen] + more.map(pick => own[Int(pick) % own.size])).map(point => Islet {
-    group: point.group,
-    name: point.islet,
-  })
-
-  options = ignored.map(islet => "--ignore {group_name(islet.group)}/{islet.name}")
-  start = "- --area {area.west} {area.south} {area.east} {area.north}"
-  (command, reordered) = ("{start} {options.join(" ")}", "{start} {options.reversed().join(" ")}")
-  with_tool(() => {
-    outcome = run_command(if is_exact { "{command} --exact" } else { command }, input)
-    expect outcome.exit_code == 0 and outcome.stderr == ""
-    asked = Audit { points, area, is_exact }
-    asked.check_report(outcome.stdout, ignored)
-    expect run_command("{reordered} --map waters", input)
-      == CommandResult { stdout: asked.waters_table(ignored) }
-    expect run_command("{reordered} --map stretches", input)
-      == CommandResult { stdout: audit.stretches_table(outcome.stdout) }
-  })
-}
-
-test "the report matches the model" (sketch: Sketch, choice: u8, is_exact: Bool) with scenarios {
-  sites = sketch.sites()
-  if has_both_groups(sites) { audit_report(sites, sketch.area(), choice, is_exact) }
-}
-
-test "a report with loops matches the model" (lagoon: Lagoon, choice: u8, is_exact: Bool)
-    with scenarios {
-  audit_report(lagoon.sites(), lagoon.area(), choice, is_exact)
-}
-
-type Picks = List<u8> where 1 <= it.size <= 4
-
-test "the report without several islets matches the model" (
-  sketch: Sketch,
-  choice: u8,
-  is_exact: Bool,
-  more: Picks,
-) with scenarios {
-  sites = sketch.sites()
-  if has_both_groups(sites) { audit_report(sites, sketch.area(), choice, is_exact, more) }
-}
-
-test "the report without several islets matches the model where there are loops" (
-  lagoon: Lagoon,
-  choice: u8,
-  is_exact: Bool,
-  more: Picks,
-) with scenarios {
-  audit_report(lagoon.sites(), lagoon.area(), choice, is_exact, more)
-}
-
-test "a report with loops that share stretches matches the model" with scenarios {
-  sites = sites_of(
-    [(-3, 0), (-1, 2), (-1, -2), (1, 0), (-3, 4), (-1, 6), (1, 4)],
-    [(3, 0), (1, 2), (1, -2), (-1, 0), (3, 4), (1, 6), (-1, 4)],
-  )
-  audit_report(sites, rectangle(-5, -5, 5, 9), choice: each(0, 1, 2, 7), is_exact: false)
-}
-
-test "the report on the whole map matches the model" with scenarios {
-  far = max_coordinate
-  sites = sites_of([(-far, -far), (far, far - 1), (3, -far)], [(far, -far), (1 - far, far), (7, 1)])
-  audit_report(sites, rectangle(-far, -far, far, far), choice: each(0..6), is_exact: true)
-}
-
-test "a turning point just below zero has a minus sign only if it shows" with scenarios {
-  input = "group,islet,point,x,y\nW,A,a,0,-2000\nE,B,b,1,2000\n"
-  with_tool(() => {
-    printed = run_command("- --area 1 -9 9 9", input).stdout
-    expect printed.contains("  (1, -1/8000), about (1.000, 0.000)\n")
-    expect printed.contains("  (9, -17/8000), about (9.000, -0.002)\n")
-  })
-}
-
-fn refused(exit_code: u8, message: Str) -> CommandResult {
-  CommandResult { exit_code, stderr: "halfway: {message}\n" }
 }
 
 test "bad points exit with 1, and a bad command line with 2" with scenarios {
@@ -554,21 +401,6 @@ test "rounding drops no point of a shape, though it may flatten it" with scenari
     expect run_command("- --area 0 -1 9 9 --map waters", input).stdout.lines()[1]
       == `all,W,0.000000,"MULTIPOLYGON (((0.000 -1.000, 0.000 -1.000, 0.000 0.500, 0.000 -1.000)))"`
   })
-}
-
-// West's four islets are in a row, and each hides those behind it from East.
-const chain = """
-  group,islet,point,x,y
-  West,Main,Head,0,0
-  East,Shore,Cape,20000,0
-  West,Inner,Top,4000,0
-  West,Middle,Top,6000,0
-  West,Outer,Top,10000,0
-
-  """
-
-fn run_on_chain(options: Str) -> CommandResult {
-  run_command("- --area 0 -5000 20000 5000 {options}", input: chain)
 }
 
 test "two rocks that hide each other's influence are ignored together" with scenarios {
