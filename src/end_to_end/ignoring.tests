@@ -2,6 +2,26 @@
 import server/scenarios { CommandResult, run_command }
 import ../main { refused, run_on_chain, strait, wedge, with_tool }
 
+// The report on the chain, up to where its options make a difference.
+const whole_chain = """
+  Study area: x from 0 to 20000 m, y from -5000 to 5000 m, 200.000000 km²
+  West: 4 points on 4 islets
+  East: 1 point on 1 islet
+
+  Halfway line, with West on the left
+
+  Line 1: from edge to edge, 1 stretch
+    (15000, -5000)
+        between Outer/Top (West) and Shore/Cape (East)
+    (15000, 5000)
+
+  Areas
+    West   150.000000 km²   75.00%
+    East    50.000000 km²   25.00%
+    Total  200.000000 km²  100.00%
+
+  """
+
 // The report without the islets
 
 test "ignoring an islet adds the other line and the area that changes sides" with scenarios {
@@ -123,22 +143,7 @@ test "two rocks that hide each other's influence are ignored together" with scen
 }
 
 test "the headings list the islets in the order given" with scenarios {
-  expected = """
-    Study area: x from 0 to 20000 m, y from -5000 to 5000 m, 200.000000 km²
-    West: 4 points on 4 islets
-    East: 1 point on 1 islet
-
-    Halfway line, with West on the left
-
-    Line 1: from edge to edge, 1 stretch
-      (15000, -5000)
-          between Outer/Top (West) and Shore/Cape (East)
-      (15000, 5000)
-
-    Areas
-      West   150.000000 km²   75.00%
-      East    50.000000 km²   25.00%
-      Total  200.000000 km²  100.00%
+  added = """
       West has exactly 150000000 m²
       East has exactly 50000000 m²
 
@@ -163,27 +168,12 @@ test "the headings list the islets in the order given" with scenarios {
     """
   with_tool(() => {
     expect run_on_chain("--ignore Outer --ignore Inner --ignore West/Middle --exact")
-      == CommandResult { stdout: expected }
+      == CommandResult { stdout: whole_chain + added }
   })
 }
 
 test "an islet that's named in both forms counts once" with scenarios {
-  expected = """
-    Study area: x from 0 to 20000 m, y from -5000 to 5000 m, 200.000000 km²
-    West: 4 points on 4 islets
-    East: 1 point on 1 islet
-
-    Halfway line, with West on the left
-
-    Line 1: from edge to edge, 1 stretch
-      (15000, -5000)
-          between Outer/Top (West) and Shore/Cape (East)
-      (15000, 5000)
-
-    Areas
-      West   150.000000 km²   75.00%
-      East    50.000000 km²   25.00%
-      Total  200.000000 km²  100.00%
+  added = """
 
     Halfway line without Outer, with West on the left
 
@@ -202,27 +192,13 @@ test "an islet that's named in both forms counts once" with scenarios {
 
     """
   with_tool(() => {
-    expect run_on_chain("--ignore Outer --ignore West/Outer") == CommandResult { stdout: expected }
+    expect run_on_chain("--ignore Outer --ignore West/Outer")
+      == CommandResult { stdout: whole_chain + added }
   })
 }
 
 test "all of a group's islets may be ignored, and a repeat keeps its first place" with scenarios {
-  expected = """
-    Study area: x from 0 to 20000 m, y from -5000 to 5000 m, 200.000000 km²
-    West: 4 points on 4 islets
-    East: 1 point on 1 islet
-
-    Halfway line, with West on the left
-
-    Line 1: from edge to edge, 1 stretch
-      (15000, -5000)
-          between Outer/Top (West) and Shore/Cape (East)
-      (15000, 5000)
-
-    Areas
-      West   150.000000 km²   75.00%
-      East    50.000000 km²   25.00%
-      Total  200.000000 km²  100.00%
+  added = """
 
     Halfway line without Middle, Main, Outer and Inner: none in the study area
 
@@ -238,7 +214,7 @@ test "all of a group's islets may be ignored, and a repeat keeps its first place
   with_tool(() => {
     expect run_on_chain(
       "--ignore Middle --ignore Main --ignore Outer --ignore Middle --ignore Inner"
-    ) == CommandResult { stdout: expected }
+    ) == CommandResult { stdout: whole_chain + added }
   })
 }
 
