@@ -1,6 +1,6 @@
 // Reads a printed report, and checks each of its rows against the model. It also says what the
 // map's tables have to hold. It rounds and writes numbers by itself, so that it shares none of that
-// with src/report.stet.
+// with src/figures.stet or src/report.stet.
 import ./fraction { Fraction }
 import ./model { is_west_of }
 import ./mosaic
@@ -105,7 +105,7 @@ fn Audit.check_division(self, suffix: Str, edit blocks: List<Text>) {
     expect if kind == next_kind { not is_west_of(later, earlier) } else { kind < next_kind }
   }
 
-  // The fixed reports in main.tests check how the columns line up.
+  // The fixed reports in end_to_end/ check how the columns line up.
   expect blocks.remove(0).lines().map(row => row.words().list().join(" ")) == @area_rows(suffix)
 }
 

@@ -64,6 +64,55 @@ test "a position that two islets share stays, under the other islet's name" with
   })
 }
 
+test "a repeated row counts once, and an islet on another's position moves nothing" with scenarios {
+  input = """
+    group,islet,point,x,y
+    West,Holm,Ness,0,0
+    West,Holm,Spit,2000,0
+    West,Calf,Light,2000,0
+    West,Holm,Ness,0,0
+    East,Skerry,Top,8000,0
+
+    """
+  expected = """
+    Study area: x from 0 to 10000 m, y from 0 to 4000 m, 40.000000 km²
+    West: 3 points on 2 islets
+    East: 1 point on 1 islet
+
+    Halfway line, with West on the left
+
+    Line 1: from edge to edge, 1 stretch
+      (5000, 0)
+          between Holm/Spit = Calf/Light (West) and Skerry/Top (East)
+      (5000, 4000)
+
+    Areas
+      West   20.000000 km²   50.00%
+      East   20.000000 km²   50.00%
+      Total  40.000000 km²  100.00%
+
+    Halfway line without Calf, with West on the left
+
+    Line 1: from edge to edge, 1 stretch
+      (5000, 0)
+          between Holm/Spit (West) and Skerry/Top (East)
+      (5000, 4000)
+
+    Areas without Calf
+      West   20.000000 km²   50.00%
+      East   20.000000 km²   50.00%
+      Total  40.000000 km²  100.00%
+
+    Area that changes sides if Calf is ignored
+      0.000000 km², from West to East
+
+    """
+  with_tool(() => {
+    expect run_command("- --area 0 0 10000 4000 --ignore Calf", input)
+      == CommandResult { stdout: expected }
+  })
+}
+
 test "an islet is ignored whole, though one row's name ends in a no-break space" with scenarios {
   with_tool(() => {
     input = wedge + "W,Calf\u{a0},d,2,4\n"
@@ -285,6 +334,23 @@ test "an ambiguous name's two islets are given in the file's order" with scenari
   with_tool(() => {
     expect run_command("- --area 0 0 9 9 --ignore Isle", input: wedge + "W,Isle,d,9,9\n")
       == refused(1, "both groups have an islet Isle: write E/Isle or W/Isle")
+  })
+}
+
+test "an islet of each group is refused under its full name" with scenarios {
+  input = """
+    group,islet,point,x,y
+    West,Holm,Ness,0,0
+    West,Calf,Light,2000,0
+    East,Skerry,Top,8000,0
+    East,Stack,Top,9000,0
+
+    """
+  with_tool(() => {
+    expect run_command("- --area 0 0 10000 4000 --ignore Calf --ignore Skerry", input) == refused(
+      1,
+      "the ignored islets have to be in one group, but West/Calf and East/Skerry aren't",
+    )
   })
 }
 

@@ -22,6 +22,32 @@ const holm_and_skerry = """
 
   """
 
+test "a spreadsheet's export is read with all of its quirks at once" with scenarios {
+  input = "\u{feff}Note, Y ,POINT,Islet,group,X,note\r\n"
+    + "\"two\r\nlines\",0.000,Ness,Holm,West,1000.000,\r\n\r\n,0,Top,Skerry,East,7000.0,dry"
+  expected = """
+    Study area: x from 0 to 10000 m, y from 0 to 4000 m, 40.000000 km²
+    West: 1 point on 1 islet
+    East: 1 point on 1 islet
+
+    Halfway line, with West on the left
+
+    Line 1: from edge to edge, 1 stretch
+      (4000, 0)
+          between Holm/Ness (West) and Skerry/Top (East)
+      (4000, 4000)
+
+    Areas
+      West   16.000000 km²   40.00%
+      East   24.000000 km²   60.00%
+      Total  40.000000 km²  100.00%
+
+    """
+  with_tool(() => {
+    expect run_command("- --area 0 0 10000 4000", input) == CommandResult { stdout: expected }
+  })
+}
+
 test "a damaged file gets a report or a refusal" (position: u16, new_byte: u8?) with scenarios {
   var input = copy strait.bytes
   index = Int(position) % input.size
@@ -117,6 +143,14 @@ test "a coordinate that ends in .000 is that whole number" with scenarios {
       == CommandResult { stdout: holm_and_skerry }
     expect run_command("- --area 0 0 70000 40000", input: strait.replace(",4000,", ",4000.000,"))
       == run_command("strait.csv --area 0 0 70000 40000")
+  })
+}
+
+test "the groups can't share a position, however it's written" with scenarios {
+  input = "group,islet,point,x,y\nWest,Holm,Ness,4000,0\nEast,Skerry,Top,4000.000,0.000\n"
+  with_tool(() => {
+    expect run_command("- --area 0 0 10000 4000", input)
+      == refused(1, "both groups have a point at (4000, 0), on line 3")
   })
 }
 

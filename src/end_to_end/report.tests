@@ -53,11 +53,103 @@ test "two isolated rocks that face each other both get their loops" with scenari
   })
 }
 
+test "of two loops that share a stretch, the second group's is listed again" with scenarios {
+  input = """
+    group,islet,point,x,y
+    West,Seal,Top,0,0
+    East,Tern,Top,2000,0
+    East,Reef,w,-2000,0
+    East,Reef,n,0,2000
+    East,Reef,s,0,-2000
+    West,Holm,e,4000,0
+    West,Holm,n,2000,2000
+    West,Holm,s,2000,-2000
+
+    """
+  expected = """
+    Study area: x from -5000 to 5000 m, y from -5000 to 5000 m, 100.000000 km²
+    West: 4 points on 2 islets
+    East: 4 points on 2 islets
+
+    Halfway line, with West on the left
+
+    Line 1: from edge to edge, 5 stretches
+      (1000, 5000)
+          between Holm/n (West) and Reef/n (East)
+      (1000, 1000)
+          between Holm/n (West) and Tern/Top (East)
+      (3000, 1000)
+          between Holm/e (West) and Tern/Top (East)
+      (3000, -1000)
+          between Holm/s (West) and Tern/Top (East)
+      (1000, -1000)
+          between Holm/s (West) and Reef/s (East)
+      (1000, -5000)
+
+    Line 2: closed loop with West inside, 4 stretches
+      (-1000, -1000)
+          between Seal/Top (West) and Reef/s (East)
+      (1000, -1000)
+          between Seal/Top (West) and Tern/Top (East)
+      (1000, 1000)
+          between Seal/Top (West) and Reef/n (East)
+      (-1000, 1000)
+          between Seal/Top (West) and Reef/w (East)
+      (-1000, -1000)
+
+    Line 3: closed loop with East inside, 4 stretches that are also listed above
+      (1000, -1000)
+          between Seal/Top (West) and Tern/Top (East)
+      (1000, 1000)
+          between Holm/n (West) and Tern/Top (East)
+      (3000, 1000)
+          between Holm/e (West) and Tern/Top (East)
+      (3000, -1000)
+          between Holm/s (West) and Tern/Top (East)
+      (1000, -1000)
+
+    Areas
+      West    40.000000 km²   40.00%
+      East    60.000000 km²   60.00%
+      Total  100.000000 km²  100.00%
+
+    """
+  with_tool(() => {
+    expect run_command("- --area -5000 -5000 5000 5000", input)
+      == CommandResult { stdout: expected }
+  })
+}
+
 test "the line may miss the study area" with scenarios {
   with_tool(() => {
     printed = run_command("wedge.csv --area 10 -10 20 0").stdout
     expect printed.contains("Halfway line: none in the study area\n")
     expect printed.contains("  E      0.000100 km²  100.00%\n")
+  })
+}
+
+test "a group whose only point is far outside the study area has none of it" with scenarios {
+  input = """
+    group,islet,point,x,y
+    West,Holm,Ness,-9000,0
+    East,Skerry,Top,1000,0
+
+    """
+  expected = """
+    Study area: x from 0 to 10000 m, y from 0 to 4000 m, 40.000000 km²
+    West: 1 point on 1 islet
+    East: 1 point on 1 islet
+
+    Halfway line: none in the study area
+
+    Areas
+      West    0.000000 km²    0.00%
+      East   40.000000 km²  100.00%
+      Total  40.000000 km²  100.00%
+
+    """
+  with_tool(() => {
+    expect run_command("- --area 0 0 10000 4000", input) == CommandResult { stdout: expected }
   })
 }
 
@@ -67,6 +159,38 @@ test "rounded areas add up even when both end in a half" with scenarios {
     expect ["W      0.000004", "E      0.000005", "Total  0.000009"].all(
       row => printed.stdout.contains(row)
     )
+  })
+}
+
+test "--exact gives the halves that rounding hides" with scenarios {
+  input = """
+    group,islet,point,x,y
+    West,Holm,Ness,0,0
+    East,Skerry,Top,3,3
+
+    """
+  expected = """
+    Study area: x from 0 to 3 m, y from 0 to 3 m, 0.000009 km²
+    West: 1 point on 1 islet
+    East: 1 point on 1 islet
+
+    Halfway line, with West on the left
+
+    Line 1: from edge to edge, 1 stretch
+      (3, 0)
+          between Holm/Ness (West) and Skerry/Top (East)
+      (0, 3)
+
+    Areas
+      West   0.000004 km²   50.00%
+      East   0.000005 km²   50.00%
+      Total  0.000009 km²  100.00%
+      West has exactly 9/2 m²
+      East has exactly 9/2 m²
+
+    """
+  with_tool(() => {
+    expect run_command("- --area 0 0 3 3 --exact", input) == CommandResult { stdout: expected }
   })
 }
 

@@ -80,6 +80,28 @@ test "with no stretches, their table has only its heading" with scenarios {
   })
 }
 
+test "a loop that the study area's edges cut has rows for the lines that remain" with scenarios {
+  input = """
+    group,islet,point,x,y
+    West,"Rock, Outer",Top,0,0
+    East,=Reef,e,4000,0
+    East,=Reef,n,0,4000
+    East,=Reef,w,-4000,0
+    East,=Reef,s,0,-4000
+
+    """
+  expected = """
+    shows,line,stretch,left,right,wkt
+    all,1,1,"Rock, Outer/Top",=Reef/s,"LINESTRING (-1000.000 -2000.000, 1000.000 -2000.000)"
+    all,2,1,"Rock, Outer/Top",=Reef/n,"LINESTRING (1000.000 2000.000, -1000.000 2000.000)"
+
+    """
+  with_tool(() => {
+    expect run_command("- --area -1000 -9000 1000 9000 --map stretches", input)
+      == CommandResult { stdout: expected }
+  })
+}
+
 test "a table's field is quoted only if it holds a comma or a quote mark" with scenarios {
   (islet, field) = each(
     (`"Holm, Outer"`, `"Holm, Outer/a"`),
