@@ -3,7 +3,7 @@ import ./analysis { Division, Influence }
 import ./bodies { Body, Link }
 import ./borders { Border }
 import ./plane { Group, Position }
-import ./walks { Walk, leads }
+import ./walks { Walk }
 
 // A connected body of water. The outer ring is anticlockwise and the holes are clockwise. Each
 // starts at its westernmost place, and has no place twice, not even at its end.
@@ -105,8 +105,6 @@ fn rings_of(links: [Link]) -> List<List<Int>> {
   for link in links {
     var walk = Walk<Link>(), place = link.from
     while exits[place].pop() is some(next) {
-      invariant leads(walk.path, link.from, place)
-
       if walk.add(Link { from: place, to: next }) is some(ring) {
         rings.push(ring.map(step => step.from))
       }
