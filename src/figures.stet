@@ -1,6 +1,5 @@
 // Rounds the figures that are printed. The report and the tables both get theirs here, and so
 // agree.
-import arrays
 import ./analysis { Division, Influence }
 import ./fraction { Fraction }
 import ./plane { Rectangle }
@@ -17,14 +16,14 @@ pub fn whole_area(area: Rectangle) -> SquareKilometers {
 }
 
 // The two groups' areas add up to the whole area, in the order of `Group.all`.
-pub fn group_areas(division: Division) -> [SquareKilometers; 2] {
+pub fn group_areas(division: Division) -> List<SquareKilometers> {
   square_meters = division.shares.in_parts(division.area.square_meters(), division.area)
-  arrays.map(square_meters, each => SquareKilometers.units(each))
+  square_meters.map(each => SquareKilometers.units(each))
 }
 
 // The two groups' percentages add up to 100, in the order of `Group.all`.
-pub fn group_percentages(division: Division) -> [Percent; 2] {
-  arrays.map(division.shares.in_parts(10_000, division.area), each => Percent.units(each))
+pub fn group_percentages(division: Division) -> List<Percent> {
+  division.shares.in_parts(10_000, division.area).map(each => Percent.units(each))
 }
 
 pub fn moved_area(influence: Influence) -> SquareKilometers {
